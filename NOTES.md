@@ -1,0 +1,24 @@
+# Notes
+
+## Open questions for the owner
+1. **Which wins when a panel hangs out of place: the gap or the picture?** SPEC.md asks that the gap
+   between neighbouring rectangles be the rounded bezel width, and also that each rectangle follow
+   its panel's fitted edges. If a panel hangs 3 pixels to the right, no rectangle can do both.
+   Decided: the rectangle follows the panel, since lining the picture up is the point. The gap is
+   then the rounded bezel width plus the whole pixels by which the two panels were moved apart.
+   Without a dots file nothing moves, and every gap is exactly the rounded bezel width.
+2. **What are fitted edges measured from?** With bezels 10.4 pixels wide, gaps of 10 fall behind the
+   true wall by 0.4 at each seam, so a few panels along, an edge can't also be within half a pixel
+   of its true place. Decided: a fitted edge is the panel's place in the grid of rounded sizes and
+   rounded gaps, plus its fitted offset. The eye sees a step at a seam, but not a slow drift.
+3. **Can the panels differ?** Decided: a wall is one model of panel, with square pixels, so there is
+   one resolution and one set of four bezel widths. The photo finds seams that are wider than that.
+
+## Rules that must always hold
+1. No source pixel is shown on two panels.
+2. Every rectangle lies inside the source frame.
+3. Every rectangle is its panel's native width and height times the scale, to the nearest pixel.
+4. Rounding moves a fitted edge by at most half a pixel.
+5. The gap between neighbours is the bezel width to the nearest pixel, and differs from that only by
+   how far the panels were found to hang out of place.
+6. A panel whose dots don't fit is named, and doesn't spoil the fit of the others.
