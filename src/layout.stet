@@ -1,0 +1,120 @@
+// Turns the panels' fitted offsets into crop rectangles. All of it is exact integer arithmetic.
+import ./wall { Frame, Millimetres, Wall }
+
+// Source pixels for each panel pixel.
+pub type Ratio = Decimal(6)
+pub type Scale = Ratio where 0.000001 <= it <= 100_000
+
+// How far a panel hangs from its place in the grid, in panel pixels to the right and down.
+pub data Offset { x: Shift = 0, y: Shift = 0 }
+pub type Pixels = Decimal(3)
+pub type Shift = Pixels where -1_000_000_000 <= it <= 1_000_000_000
+
+pub data Rect { x: Int, y: Int, width: Int, height: Int }
+
+// Where the crops would be if no panel hung out of place, in source pixels.
+pub data Grid { x: Int, y: Int, width: Int, height: Int, gap_x: Int, gap_y: Int }
+
+// Has a crop for each panel, in reading order.
+pub type Layout {
+  pub readonly scale: Scale,
+  pub readonly grid: Grid,
+  pub readonly crops: List<Rect>,
+}
+
+pub type NoLayout =
+  | empty_crops                         // a panel would get less than half a pixel across or down
+  | too_large(width: Int, height: Int)  // the source that the crops would need
+  | overlap(first: Int, second: Int)    // two panels that would share source pixels
+
+// Converts a length of `numerator / denominator` panel pixels to the nearest whole source pixels.
+// Sizes, gaps and offsets are all rounded here, and so in the same way.
+fn to_source(numerator: Int, denominator: Int, scale: Scale) -> Int {
+  numerator.mul_div(scale.units, denominator * 1_000_000, :half_up)
+    else panic("the ranges of the wall, the offsets and the scale keep a length within an Int")
+}
+
+fn hidden_pixels(wall: Wall, bezels: Millimetres, scale: Scale) -> Int {
+  to_source(bezels.units * wall.panel.width, wall.picture_width_mm.units, scale)
+}
+
+// Returns the grid with its first crop at the source's top left corner.
+fn grid_at(wall: Wall, scale: Scale) -> Grid {
+  Grid {
+    x: 0,
+    y: 0,
+    width: to_source(wall.panel.width, 1, scale),
+    height: to_source(wall.panel.height, 1, scale),
+    gap_x: hidden_pixels(wall, wall.bezel_mm.right + wall.bezel_mm.left, scale),
+    gap_y: hidden_pixels(wall, wall.bezel_mm.bottom + wall.bezel_mm.top, scale),
+  }
+}
+
+fn place_crops(wall: Wall, grid: Grid, offsets: [Offset], scale: Scale) -> List<Rect> {
+  var crops = List<Rect>()
+  for panel, offset in offsets {
+    x = grid.x + wall.column_of(panel) * (grid.width + grid.gap_x)
+    y = grid.y + wall.row_of(panel) * (grid.height + grid.gap_y)
+    crops.push(Rect {
+      x: x + to_source(offset.x.units, 1000, scale),
+      y: y + to_source(offset.y.units, 1000, scale),
+      width: grid.width,
+      height: grid.height,
+    })
+  }
+
+  crops
+}
+
+// Returns the smallest rectangle that holds all of them.
+fn bounds(rects: [Rect]) -> Rect {
+  require rects.size > 0
+
+  var left = rects[0].x, top = rects[0].y, right = left, bottom = top
+  for rect in rects {
+    left = min(left, rect.x)
+    top = min(top, rect.y)
+    right = max(right, rect.x + rect.width)
+    bottom = max(bottom, rect.y + rect.height)
+  }
+
+  Rect { x: left, y: top, width: right - left, height: bottom - top }
+}
+
+fn Rect.fits_in(self, frame: Frame) -> Bool { @width <= frame.width and @height <= frame.height }
+
+fn Rect.overlaps(self, other: Rect) -> Bool {
+  @x < other.x + other.width
+    and other.x < @x + @width
+    and @y < other.y + other.height
+    and other.y < @y + @height
+}
+
+// Compares every pair, since a wrong fit can put a panel anywhere.
+fn refuse_overlaps(crops: [Rect]) {
+  for second, crop in crops {
+    for first in 0..second {
+      if crops[first].overlaps(crop) { fail NoLayout.overlap(first, second) }
+    }
+  }
+}
+
+// Lays the crops out in the middle of the source. `offsets` has one for each panel.
+pub fn plan(wall: Wall, offsets: [Offset], scale: Scale) -> Layout {
+  require offsets.size == wall.panel_count()
+
+  at_corner = grid_at(wall, scale)
+  if at_corner.width == 0 or at_corner.height == 0 { fail NoLayout.empty_crops }
+  used = bounds(place_crops(wall, at_corner, offsets, scale))
+  if not used.fits_in(wall.source) { fail NoLayout.too_large(used.width, used.height) }
+
+  grid = Grid {
+    ..at_corner,
+    x: (wall.source.width - used.width) / 2 - used.x,
+    y: (wall.source.height - used.height) / 2 - used.y,
+  }
+
+  crops = place_crops(wall, grid, offsets, scale)
+  refuse_overlaps(crops)
+  Layout { scale, grid, crops }
+}
