@@ -118,3 +118,26 @@ pub fn plan(wall: Wall, offsets: [Offset], scale: Scale) -> Layout {
   refuse_overlaps(crops)
   Layout { scale, grid, crops }
 }
+
+// Returns a scale at which the crops fit in the source, but wouldn't at the next one up, unless the
+// panels alone already fill the source. If none fits, it returns the smallest, which `plan`
+// refuses.
+pub fn filling_scale(wall: Wall, offsets: [Offset]) -> Scale {
+  require offsets.size == wall.panel_count()
+
+  // A binary search, in millionths. It stops at the scale that a wall with no bezels would have, so
+  // that a perfect match gets 1, and not a little more that rounds to the same crops.
+  var low = 1
+  var high = min(
+    wall.source.width * 1_000_000 / (wall.columns * wall.panel.width),
+    wall.source.height * 1_000_000 / (wall.rows * wall.panel.height),
+  )
+  while low < high {
+    middle = (low + high + 1) / 2
+    scale: Scale = Ratio.units(middle)
+    used = bounds(place_crops(wall, grid_at(wall, scale), offsets, scale))
+    if used.fits_in(wall.source) { low = middle } else { high = middle - 1 }
+  }
+
+  Ratio.units(low)
+}

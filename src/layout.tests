@@ -91,3 +91,26 @@ test "painting the crops never paints a pixel twice, or one outside the source" 
     }
   }
 }
+
+test "the filling scale is 1 for a wall that matches its source" {
+  wall = Wall { ..sample_wall(4, 4), bezel_mm: Bezels { left: 0, right: 0, top: 0, bottom: 0 } }
+  expect filling_scale(wall, in_place(wall)) == 1
+}
+
+test "the filling scale fits, and leaves no room for another pixel on each crop and gap" (
+  rows: Few,
+  columns: Few,
+  bezel: Few,
+  shift: SmallShift,
+) {
+  wall = tiny_wall(rows, columns, bezel)
+  var offsets = in_place(wall)
+  offsets[offsets.size - 1] = Offset { x: shift.abs(), y: shift.abs() }
+  used = bounds(plan(wall, offsets, filling_scale(wall, offsets)).crops)
+  expect 80 - used.width < 2 * columns or 70 - used.height < 2 * rows
+}
+
+test "a source that's too small for any scale is refused" {
+  wall = Wall { ..sample_wall(2, 3), source: Frame { width: 2, height: 2 } }
+  expect plan(wall, in_place(wall), filling_scale(wall, in_place(wall))) fails :empty_crops
+}

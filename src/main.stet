@@ -2,14 +2,24 @@
 import cli
 import io
 import system
+import ./layout { Offset, Scale }
 import ./pattern
+import ./report
 import ./wall { Wall }
 
 // Maps one source image onto a wall of panels, so that it lines up across the bezels.
 type Command =
   | pattern(wall: cli.File, folder: cli.File)  // write each panel's dot pattern into a folder
+  | crop(CropOptions)                          // write each panel's rectangle of the source, as CSV
+
+data CropOptions {
+  wall: cli.File,
+  scale: Scale?,   // source pixels for each panel pixel (default: fill the source)
+  out: cli.File?,  // write the rectangles to this file, and not to standard output
+}
 
 Command is cli.Cli
+CropOptions is cli.Cli { wall as "WALL", scale as "--scale", out as "-o --out" }
 
 // Why a command stopped, in words for the installer.
 type Refusal { message: Text }
@@ -31,9 +41,26 @@ fn write_patterns(wall: Wall, folder: Path) {
   }
 }
 
+fn crop(options: CropOptions) {
+  if options.out is some(out) and io.is_same_file(out.path(), options.wall.path()) {
+    fail refusal(out, "the output would overwrite an input")
+  }
+
+  wall = read_wall(options.wall)
+  offsets = List.filled(wall.panel_count(), Offset {})
+  scale = options.scale else layout.filling_scale(wall, offsets)
+  planned = layout.plan(wall, offsets, scale) catch e {
+    fail Refusal { message: report.explain(wall, e) }
+  }
+
+  io.save_or_print(options.out?.path(), add => add(report.crops_csv(wall, planned)))
+  io.print_error(report.layout_summary(planned))
+}
+
 fn run(command: Command) -> u8 {
   match command {
     :pattern(wall_file, folder) => write_patterns(read_wall(wall_file), folder.path())
+    :crop(options) => crop(options)
   }
 
   0

@@ -26,3 +26,56 @@ test "a missing or faulty wall file is refused" with scenarios {
     expect run_command("pattern x.json out") == refused(`x.json: "rows": must be 1 to 256`)
   })
 }
+
+const even_crops = """
+  panel,x,y,width,height
+  r1c1,1915,1072,1920,1080
+  r1c2,3845,1072,1920,1080
+  r2c1,1915,2167,1920,1080
+  r2c2,3845,2167,1920,1080
+
+  """
+
+const summary =
+  "scale 1: crops of 1920x1080, bezels hide 10 px between columns and 15 px between rows\n"
+
+test "crop prints an even grid, or saves it" with scenarios {
+  with_tool(() => {
+    expect run_command("crop wall.json --scale 1")
+      == CommandResult { stdout: even_crops, stderr: summary }
+    expect run_command("crop wall.json --scale 1 -o crops.csv") == CommandResult { stderr: summary }
+    expect read_file("crops.csv") == even_crops
+  })
+}
+
+test "with no scale, the crops fill the source" with scenarios {
+  with_tool(() => {
+    expect run_command("crop wall.json").stdout == """
+      panel,x,y,width,height
+      r1c1,15,0,3814,2145
+      r1c2,3850,0,3814,2145
+      r2c1,15,2174,3814,2145
+      r2c2,3850,2174,3814,2145
+
+      """
+  })
+}
+
+test "a scale that can't work is refused, and the last crops are kept" with scenarios {
+  with_tool(() => {
+    write_file("crops.csv", even_crops)
+    expect run_command("crop wall.json --scale 2 -o crops.csv")
+      == refused("at this scale the wall needs a source of 7701x4349, but it's 7680x4320")
+    expect run_command("crop wall.json --scale 0.0001 -o crops.csv")
+      == refused("the scale or the source is too small to give each panel a pixel")
+    expect run_command("crop wall.json --scale 0 -o crops.csv").exit_code == 2
+    expect read_file("crops.csv") == even_crops
+  })
+}
+
+test "the output can't replace an input" with scenarios {
+  with_tool(() => {
+    expect run_command("crop wall.json -o ./wall.json")
+      == refused("./wall.json: the output would overwrite an input")
+  })
+}
