@@ -2,6 +2,7 @@
 import cli
 import io
 import system
+import ./dots
 import ./layout { Offset, Scale }
 import ./pattern
 import ./report
@@ -9,7 +10,7 @@ import ./wall { Wall }
 
 // Maps one source image onto a wall of panels, so that it lines up across the bezels.
 type Command =
-  | pattern(wall: cli.File, folder: cli.File)  // write each panel's dot pattern into a folder
+  | pattern(wall: cli.File, folder: cli.File)  // write dot patterns, and a blank dots.csv
   | crop(CropOptions)                          // write each panel's rectangle of the source, as CSV
 
 data CropOptions {
@@ -38,6 +39,11 @@ fn write_patterns(wall: Wall, folder: Path) {
   for panel in 0..wall.panel_count() {
     name = wall.panel_name(panel)
     io.save("{folder}/{name}.svg", pattern.draw(wall.panel, name), durable: false)
+  }
+
+  // A form that's already there may hold an hour of typing, so it's never replaced.
+  io.save_new("{folder}/dots.csv", dots.blank_form(wall)) catch io.Error { reason: :exists, .. } {
+    io.print_error("dots.csv is already there, and was left as it is")
   }
 }
 

@@ -79,3 +79,14 @@ test "the output can't replace an input" with scenarios {
       == refused("./wall.json: the output would overwrite an input")
   })
 }
+
+test "pattern writes a blank form, but never over one that's been filled in" with scenarios {
+  with_tool(() => {
+    expect run_command("pattern wall.json out") == CommandResult {}
+    expect read_file("out/dots.csv") is some(form) and form.starts_with("panel,dot,x,y\nr1c1,1,,\n")
+    write_file("out/dots.csv", "filled in")
+    expect run_command("pattern wall.json out")
+      == CommandResult { stderr: "dots.csv is already there, and was left as it is\n" }
+    expect read_file("out/dots.csv") == "filled in"
+  })
+}

@@ -1,0 +1,47 @@
+import ./samples { sample_wall }
+
+const corners = "panel,dot,x,y\nr1c1,1,10,10\nr1c1,3,90,10\nr1c1,7,10,50\nr1c1,9,90,50\n"
+
+fn complaint(text: Str) -> Text {
+  _ = parse(sample_wall(1, 1), text) catch e { return "{e}" }
+  "accepted"
+}
+
+test "order, case, spaces, blank dots and a spreadsheet's line ends don't matter" {
+  untidy = "\u{feff}Dot, Panel, x, y\r\n9, R1C1, 90, 50.0\r\n5,r1c1,,\r\n\r\n7,r1c1,10,50\r\n"
+    + "3,r1c1,90,10\r\n1,r1c1,10,10"
+  panels = parse(sample_wall(1, 1), untidy)
+  expect panels == parse(sample_wall(1, 1), corners)
+  expect panels[0].size == 4 and panels[0][1] == Dot { number: 3, at: vec2(90.0, 10.0) }
+}
+
+test "a mistake is reported with its line" {
+  (row, reason) = each(
+    ("r1c2,2,5,5", `this wall has no panel "r1c2"`),
+    ("r1c1,3,5,5", "dot 3 of r1c1 is given twice"),
+    ("r1c1,2,5,", "a dot needs both x and y, or neither"),
+    ("r1c1,2,5,1e200", "x and y must be between -1000000000 and 1000000000"),
+  )
+  expect complaint(corners + row) == "line 6: {reason}"
+}
+
+test "a cell that isn't a dot's number or a coordinate is refused" {
+  row = each("r1c1,0,5,5", "r1c1,10,5,5", "r1c1,2,five,5", "r1c1,2,NaN,5", "r1c1,2,5")
+  expect complaint(corners + row).contains("line 6")
+}
+
+expect complaint(corners.replace("90,50", ",")) == "r1c1 needs at least 4 dots, but has 3"
+expect complaint(blank_form(sample_wall(1, 1))) == "r1c1 needs at least 4 dots, but has 0"
+
+test "a filled form reads back" {
+  wall = sample_wall(2, 3)
+  panels = parse(wall, blank_form(wall).replace(",,", ",1,2"))
+  expect panels.size == 6 and panels.all(dots => dots.size == 9)
+}
+
+test "a damaged file is read or refused, without a panic" (position: u8, new_byte: u8?) {
+  var input = copy corners.bytes
+  index = Int(position) % input.size
+  if new_byte is some(byte) { input[index] = byte } else { input.truncate(index) }
+  _ = complaint(input.utf8_lossy())
+}
