@@ -1,0 +1,55 @@
+// The model that the fit adjusts: where each panel hangs, and how the camera distorts the wall.
+import vectors { Vec2, vec2, vec3 }
+import extra/dual { Elementary }
+import extra/space { Mat3 }
+import ./median { median_point }
+
+// A dot's known place, measured from its panel's centre, and where it was seen.
+pub data Sighting { on_panel: Vec2<F64>, in_photo: Vec2<F64> }
+
+// Where a panel would be in a photo that was taken square on. The tilt is clockwise, in radians.
+pub data Pose<T: Elementary> { tilt: T, scale: T, centre: Vec2<T> }
+
+// What standing off to one side does to the photo. Any view of a flat wall is a turn, a zoom and a
+// move followed by one of these, and the poses take up the first three.
+pub data Camera<T: Elementary> { stretch: T, shear: T, perspective: Vec2<T> }
+
+pub fn square_on() -> Camera<F64> {
+  Camera { stretch: 0.0, shear: 0.0, perspective: Vec2.zero() }
+}
+
+pub fn Pose.transform<T: Elementary>(self) -> Mat3<T> {
+  Mat3.affine_2d(vec2(@scale, @scale), space.direction(@tilt), @centre)
+}
+
+fn Camera.transform<T: Elementary>(self) -> Mat3<T> {
+  Mat3 {
+    x: vec3(1.0 + @stretch, @shear, @perspective.x),
+    y: vec3(@shear, 1.0 - @stretch, @perspective.y),
+    z: vec3(0.0, 0.0, 1.0),
+  }
+}
+
+// Returns where a point of a panel appears in the photo, or none if it's on the horizon.
+pub fn Camera.locate<T: Elementary>(self, pose: Pose<T>, on_panel: Vec2<T>) -> Vec2<T>? {
+  @transform().times(pose.transform()).project(on_panel)
+}
+
+// Estimates a pose as if the camera were square on. Each pair of dots suggests a tilt and a scale,
+// and the median outvotes a dot that was mistyped.
+pub fn rough_pose(sightings: [Sighting]) -> Pose<F64> {
+  require sightings.size >= 2
+
+  var axes = List<Vec2<F64>>()
+  for index, first in sightings {
+    for second in sightings[..index] {
+      known = first.on_panel - second.on_panel
+      seen = first.in_photo - second.in_photo
+      axes.push(vec2(known.dot(seen), known.cross(seen)) / known.length_squared())
+    }
+  }
+
+  axis = median_point(axes)
+  centre = median_point(sightings.map(dot => dot.in_photo - dot.on_panel.rotate(axis)))
+  Pose { tilt: space.angle_of(axis), scale: axis.length(), centre }
+}
