@@ -1,0 +1,174 @@
+// Fits the camera and every panel's pose together, by the Levenberg-Marquardt method.
+//
+// Fitting the camera first, to a perfect grid, would be simpler, but on a small wall it would pass
+// off much of a panel's offset as perspective. Here the perspective comes only from the shape of
+// each panel's own dots, which doesn't depend on how the panel hangs.
+import vectors { Vec2, Vec4, vec2, vec4 }
+import extra/dual { Dual }
+import extra/space { Mat4 }
+import ./median { median }
+import ./scene { Camera, Pose, Sighting }
+
+const max_steps = 200
+const min_damping = 1e-9
+const max_damping = 1e9
+
+// The fit has settled once a step takes less than this off the cost, for each dot.
+const settled_gain = 1e-12
+
+pub data Solution { camera: Camera<F64>, poses: List<Pose<F64>> }
+
+// How far each of a panel's dots is from where the solution puts it.
+pub fn Solution.misses(self, panel: Int, sightings: [Sighting]) -> List<F64> {
+  sightings.map(sighting => match @camera.locate(@poses[panel], sighting.on_panel) {
+    some(expected) => (sighting.in_photo - expected).length()
+    none => F64.infinity()
+  })
+}
+
+fn Solution.all_misses(self, panels: [List<Sighting>]) -> List<F64> {
+  var misses = List<F64>()
+  for panel, sightings in panels { misses.append(@misses(panel, sightings)) }
+  misses
+}
+
+// The Cauchy loss. It's least squares for misses within `spread`, and nearly ignores a dot that's
+// far beyond it, so a typing mistake shows up as one large miss and doesn't bend the fit.
+fn cost(misses: [F64], spread: F64) -> F64 { misses.sum(miss => (miss / spread).powi(2).log1p()) }
+
+fn weight(miss: F64, spread: F64) -> F64 { 1.0 / (1.0 + (miss / spread).powi(2)) }
+
+// Returns where a dot is expected, with its slopes against the pose's four numbers and then the
+// camera's four.
+fn locate_with_slopes(
+  camera: Camera<F64>,
+  pose: Pose<F64>,
+  on_panel: Vec2<F64>,
+) -> Vec2<Dual<F64, 8>>? {
+  [tilt, scale, x, y, stretch, shear, perspective_x, perspective_y] = Dual.variables([
+    pose.tilt,
+    pose.scale,
+    pose.centre.x,
+    pose.centre.y,
+    camera.stretch,
+    camera.shear,
+    camera.perspective.x,
+    camera.perspective.y,
+  ])
+  Camera { stretch, shear, perspective: vec2(perspective_x, perspective_y) }.locate(
+    Pose { tilt, scale, centre: vec2(x, y) },
+    vec2(Dual { v: on_panel.x, d: [0.0; 8] }, Dual { v: on_panel.y, d: [0.0; 8] }),
+  )
+}
+
+// One panel's share of the normal equations, in blocks for the pose and the camera.
+data Equations {
+  pose_pose: Mat4<F64> = no_matrix,
+  pose_camera: Mat4<F64> = no_matrix,
+  camera_camera: Mat4<F64> = no_matrix,
+  pose_pull: Vec4<F64> = Vec4.zero(),
+  camera_pull: Vec4<F64> = Vec4.zero(),
+}
+
+const no_matrix: Mat4<F64> = Mat4 { columns: [[0.0; 4]; 4] }
+
+fn outer_product(a: Vec4<F64>, b: Vec4<F64>) -> Mat4<F64> {
+  var product = no_matrix
+  for column in 0..4 {
+    for row in 0..4 {
+      product.columns[column][row] = a.component(row) * b.component(column)
+    }
+  }
+
+  product
+}
+
+// Adds one coordinate of one dot.
+fn Equations.add(edit self, expected: Dual<F64, 8>, seen: F64, trust: F64) {
+  slopes = expected.d
+  by_pose = vec4(slopes[0], slopes[1], slopes[2], slopes[3])
+  by_camera = vec4(slopes[4], slopes[5], slopes[6], slopes[7])
+  @pose_pose += outer_product(by_pose, by_pose) * trust
+  @pose_camera += outer_product(by_pose, by_camera) * trust
+  @camera_camera += outer_product(by_camera, by_camera) * trust
+  @pose_pull += by_pose * ((seen - expected.v) * trust)
+  @camera_pull += by_camera * ((seen - expected.v) * trust)
+}
+
+fn Solution.equations(self, panel: Int, sightings: [Sighting], spread: F64) -> Equations? {
+  var equations = Equations {}
+  for sighting in sightings {
+    expected = try locate_with_slopes(@camera, @poses[panel], sighting.on_panel)
+    trust = weight((sighting.in_photo - vec2(expected.x.v, expected.y.v)).length(), spread)
+    equations.add(expected.x, sighting.in_photo.x, trust)
+    equations.add(expected.y, sighting.in_photo.y, trust)
+  }
+
+  equations
+}
+
+// How a pose should change: by `alone` if the camera stays, less `per_camera` times its change.
+data PoseStep { alone: Vec4<F64>, per_camera: Mat4<F64> }
+
+// Takes one damped step, or returns none if the equations are singular. Poses are tied to each
+// other only through the camera, so they're eliminated one at a time (the Schur complement), and
+// the work is linear in the number of panels.
+fn Solution.stepped(self, panels: [List<Sighting>], spread: F64, damping: F64) -> Solution? {
+  brake = Mat4.identity<F64>() * damping
+  var camera_matrix = brake, camera_pull = Vec4.zero<F64>(), pose_steps = List<PoseStep>()
+  for panel, sightings in panels {
+    equations = try @equations(panel, sightings, spread)
+    inverse = try (equations.pose_pose + brake).inverse()
+    step = PoseStep {
+      alone: inverse.apply(equations.pose_pull),
+      per_camera: inverse.times(equations.pose_camera),
+    }
+
+    camera_pose = equations.pose_camera.transpose()
+    camera_matrix += equations.camera_camera - camera_pose.times(step.per_camera)
+    camera_pull += equations.camera_pull - camera_pose.apply(step.alone)
+    pose_steps.push(step)
+  }
+
+  camera_change = (try camera_matrix.inverse()).apply(camera_pull)
+  var next = self
+  next.camera.stretch += camera_change.x
+  next.camera.shear += camera_change.y
+  next.camera.perspective += camera_change.zw()
+  for panel, step in pose_steps {
+    change = step.alone - step.per_camera.apply(camera_change)
+    edit pose = next.poses[panel]
+    pose.tilt += change.x
+    pose.scale += change.y
+    pose.centre += change.zw()
+  }
+
+  next
+}
+
+// Returns the best solution that it finds from the rough `poses`, so judge it by its misses. Both
+// ends of a sighting should be in units that make a panel about 1 in size, with the photo's origin
+// on the wall. A dot that misses by less than `noise` is never treated as a mistake.
+pub fn solve(panels: [List<Sighting>], poses: [Pose<F64>], noise: F64) -> Solution {
+  var best = Solution { camera: scene.square_on(), poses }, damping = 1e-3
+  var misses = best.all_misses(panels)
+  for _ in 0..max_steps {
+    spread = max(noise, 3.0 * median(misses))
+    if best.stepped(panels, spread, damping) is some(next) {
+      next_misses = next.all_misses(panels)
+      gain = cost(misses, spread) - cost(next_misses, spread)
+      if gain >= 0.0 {
+        best = next
+        if gain < settled_gain * F64(misses.size) { break }
+        misses = next_misses
+        damping = max(damping / 10.0, min_damping)
+        continue
+      }
+    }
+
+    damping *= 10.0
+    if damping > max_damping { break }
+  }
+
+  best
+}

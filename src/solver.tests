@@ -1,0 +1,51 @@
+const side_view = Camera { stretch: -0.1, shear: 0.04, perspective: vec2(0.06, -0.02) }
+
+const true_poses = [
+  Pose { tilt: 0.11, scale: 1.0, centre: vec2(-1.1, -0.1) },
+  Pose { tilt: 0.09, scale: 1.01, centre: vec2(1.1, 0.13) },
+]
+
+fn sightings_of(pose: Pose<F64>) -> List<Sighting> {
+  List.filled_by(9, index => {
+    on_panel = vec2(F64(index % 3 - 1) * 0.8, F64(index / 3 - 1) * 0.5)
+    Sighting { on_panel, in_photo: side_view.locate(pose, on_panel) else panic("it's in view") }
+  })
+}
+
+fn expect_truth(solution: Solution, within: F64) {
+  expect (solution.camera.perspective - side_view.perspective).length() < within
+  for panel, pose in solution.poses {
+    expect (pose.tilt - true_poses[panel].tilt).abs() < within
+    expect (pose.scale - true_poses[panel].scale).abs() < within
+    expect (pose.centre - true_poses[panel].centre).length() < within
+  }
+}
+
+test "exact dots give back the camera and the poses" {
+  panels = true_poses.map(sightings_of)
+  expect_truth(solve(panels, panels.map(dots => scene.rough_pose(dots)), 0.001), 1e-8)
+}
+
+test "a wild dot keeps its whole miss, and hardly moves the fit" {
+  var panels = true_poses.map(sightings_of)
+  wild = each(0..9)
+  panels[1][wild].in_photo.x += 2.0
+  solution = solve(panels, panels.map(dots => scene.rough_pose(dots)), 0.001)
+  expect_truth(solution, 1e-5)
+  expect (solution.misses(1, panels[1])[wild] - 2.0).abs() < 1e-5
+}
+
+test "the slopes agree with a finite difference" {
+  pose = true_poses[1]
+  dot = vec2(0.8, -0.5)
+  slopes = locate_with_slopes(side_view, pose, dot) else panic("it's in view")
+  (index, nudged) = each(
+    (0, Pose { ..pose, tilt: pose.tilt + 1e-7 }),
+    (1, Pose { ..pose, scale: pose.scale + 1e-7 }),
+    (2, Pose { ..pose, centre: pose.centre + vec2(1e-7, 0.0) }),
+    (3, Pose { ..pose, centre: pose.centre + vec2(0.0, 1e-7) }),
+  )
+  moved = side_view.locate(nudged, dot) else panic("it's in view")
+  difference = (moved - vec2(slopes.x.v, slopes.y.v)) / 1e-7
+  expect (difference - vec2(slopes.x.d[index], slopes.y.d[index])).length() < 1e-6
+}
