@@ -8,6 +8,13 @@ pub fn median(values: [F64]) -> F64 {
   (ordered[(ordered.size - 1) / 2] + ordered[ordered.size / 2]) / 2.0
 }
 
+// Like `median`, but always one of the values: of the middle two, the lower.
+pub fn low_median(values: [F64]) -> F64 {
+  require values.size > 0
+
+  values.sorted_by(value => value)[(values.size - 1) / 2]
+}
+
 pub fn median_point(points: [Vec2<F64>]) -> Vec2<F64> {
   require points.size > 0
 
@@ -16,3 +23,4 @@ pub fn median_point(points: [Vec2<F64>]) -> Vec2<F64> {
 
 expect median([9.0, 1.0, 2.0]) == 2.0
 expect median([9.0, 1.0, 2.0, 3.0]) == 2.5
+expect low_median([9.0, 1.0, 2.0, 3.0]) == 2.0

@@ -146,10 +146,11 @@ fn Solution.stepped(self, panels: [List<Sighting>], spread: F64, damping: F64) -
   next
 }
 
-// Returns the best solution that it finds from the rough `poses`, so judge it by its misses. Both
+// Returns the best solution that it finds, so judge it by its misses. Both
 // ends of a sighting should be in units that make a panel about 1 in size, with the photo's origin
 // on the wall. A dot that misses by less than `noise` is never treated as a mistake.
-pub fn solve(panels: [List<Sighting>], poses: [Pose<F64>], noise: F64) -> Solution {
+pub fn solve(panels: [List<Sighting>], noise: F64) -> Solution {
+  poses = panels.map(sightings => scene.rough_pose(sightings))
   var best = Solution { camera: scene.square_on(), poses }, damping = 1e-3
   var misses = best.all_misses(panels)
   for _ in 0..max_steps {

@@ -23,14 +23,14 @@ fn expect_truth(solution: Solution, within: F64) {
 
 test "exact dots give back the camera and the poses" {
   panels = true_poses.map(sightings_of)
-  expect_truth(solve(panels, panels.map(dots => scene.rough_pose(dots)), 0.001), 1e-8)
+  expect_truth(solve(panels, 0.001), 1e-8)
 }
 
 test "a wild dot keeps its whole miss, and hardly moves the fit" {
   var panels = true_poses.map(sightings_of)
   wild = each(0..9)
   panels[1][wild].in_photo.x += 2.0
-  solution = solve(panels, panels.map(dots => scene.rough_pose(dots)), 0.001)
+  solution = solve(panels, 0.001)
   expect_truth(solution, 1e-5)
   expect (solution.misses(1, panels[1])[wild] - 2.0).abs() < 1e-5
 }

@@ -1,0 +1,111 @@
+// Finds how each panel hangs, from the dots in one photo.
+//
+// A photo can't say which way is level or how far away the wall is, so everything is measured
+// against the wall's typical (median) panel. One panel that's off then gets all of the blame.
+import vectors { Vec2, vec2 }
+import extra/space
+import ./dots { PanelDots }
+import ./layout { Offset, Pixels, Shift }
+import ./median { low_median, median, median_point }
+import ./pattern { DotNumber }
+import ./scene { Pose, Sighting }
+import ./solver
+import ./wall { Wall }
+
+pub data PanelFit {
+  tilt_degrees: F64,  // clockwise
+  scale: F64,
+  offset: Offset,
+  worst_dot: DotNumber,
+  worst_miss: F64,  // how far that dot is from where the fit puts it, in photo pixels
+}
+
+// The dots aren't a picture of this wall, as when they're all at one point.
+pub type NoFit {}
+
+// How well a person can be expected to read a position from a photo, in its pixels.
+const reading_noise = 1.0
+
+fn panel_size(wall: Wall) -> Vec2<F64> { vec2(F64(wall.panel.width), F64(wall.panel.height)) }
+
+// The solver's unit of length, in panel pixels.
+fn panel_radius(wall: Wall) -> F64 { panel_size(wall).length() / 2.0 }
+
+fn sightings_of(wall: Wall, seen: PanelDots) -> List<Sighting> {
+  seen.map(dot => {
+    (x, y) = pattern.dot_centre(wall.panel, dot.number)
+    on_panel = (vec2(F64(x), F64(y)) - panel_size(wall) / 2.0) / panel_radius(wall)
+    Sighting { on_panel, in_photo: dot.at }
+  })
+}
+
+// Where the measured bezels put a panel's centre, in panel pixels from the first panel's.
+fn place_in_grid(wall: Wall, panel: Int) -> Vec2<F64> {
+  bezel = wall.bezel_mm
+  seam_mm = vec2(F64(bezel.left + bezel.right), F64(bezel.top + bezel.bottom))
+  pitch = panel_size(wall) + seam_mm * (F64(wall.panel.width) / F64(wall.picture_width_mm))
+  pitch.times(vec2(F64(wall.column_of(panel)), F64(wall.row_of(panel))))
+}
+
+// Turns and zooms the poses so that the typical panel is level and has a scale of 1.
+fn levelled(poses: [Pose<F64>]) -> List<Pose<F64>> {
+  axes = poses.map(pose => space.direction(pose.tilt) * pose.scale)
+
+  // Angles are compared with a rough direction, as their own median fails where they wrap around.
+  rough = median_point(axes)
+  tilt = space.angle_of(rough) + median(axes.map(axis => space.signed_angle_between(rough, axis)))
+  scale = median(axes.map(axis => axis.length()))
+  undo = Pose { tilt: -tilt, scale: 1.0 / scale, centre: Vec2.zero() }.transform()
+  poses.map(pose => {
+    placed = undo.times(pose.transform())
+    axis = placed.x.xy()
+    Pose { tilt: space.angle_of(axis), scale: axis.length(), centre: placed.z.xy() }
+  })
+}
+
+fn to_shift(pixels: F64) -> Shift {
+  Shift.of(Pixels.from_float(pixels, :half_even) else fail NoFit {}) else fail NoFit {}
+}
+
+// The low median leaves a panel at exactly 0. A mean of two would split an offset of 3 pixels into
+// -1.5 and 1.5, which round to 4 apart.
+fn offsets_of(wall: Wall, poses: [Pose<F64>]) -> List<Offset> {
+  var moves = List<Vec2<F64>>()
+  for panel, pose in poses {
+    moves.push(pose.centre * panel_radius(wall) - place_in_grid(wall, panel))
+  }
+
+  typical = vec2(low_median(moves.map(move => move.x)), low_median(moves.map(move => move.y)))
+  moves.map(move => Offset { x: to_shift(move.x - typical.x), y: to_shift(move.y - typical.y) })
+}
+
+// Returns a fit for each panel, given the dots of each.
+pub fn fit_panels(wall: Wall, seen: [PanelDots]) -> List<PanelFit> {
+  require seen.size == wall.panel_count()
+
+  var panels = seen.map(panel_dots => sightings_of(wall, panel_dots))
+
+  // The solver wants the photo centred on the wall, and zoomed so that a panel's radius is 1.
+  in_photo = panels.map(sightings => scene.rough_pose(sightings))
+  middle = median_point(in_photo.map(pose => pose.centre))
+  unit = median(in_photo.map(pose => pose.scale))
+  if unit == 0.0 { fail NoFit {} }
+  for edit sightings in panels {
+    for edit sighting in sightings { sighting.in_photo = (sighting.in_photo - middle) / unit }
+  }
+
+  solution = solver.solve(panels, reading_noise / unit)
+  poses = levelled(solution.poses)
+  offsets = offsets_of(wall, poses)
+  List.filled_by(poses.size, panel => {
+    misses = solution.misses(panel, panels[panel])
+    worst = misses.find_max_by(miss => miss) else panic("every panel has dots")
+    PanelFit {
+      tilt_degrees: poses[panel].tilt.to_degrees(),
+      scale: poses[panel].scale,
+      offset: offsets[panel],
+      worst_dot: seen[panel][worst].number,
+      worst_miss: misses[worst] * unit,
+    }
+  })
+}

@@ -1,0 +1,130 @@
+import random
+import ./dots { Dot }
+import ./photos { Hang, View, hung_true, photograph }
+import ./samples { sample_wall }
+
+const from_the_side = View { side: 25.0, above: -10.0, roll: 4.0 }
+
+fn offset_error(fit: PanelFit, hang: Hang) -> F64 {
+  vec2(F64(fit.offset.x) - hang.x, F64(fit.offset.y) - hang.y).length()
+}
+
+fn expect_fit(fit: PanelFit, hang: Hang) {
+  expect (fit.tilt_degrees - hang.tilt).abs() < 1e-3
+  expect (fit.scale - hang.scale).abs() < 1e-5
+  expect offset_error(fit, hang) < 0.02
+}
+
+type Count = Int where 2 <= it <= 5
+type Slant = Int where -50 <= it <= 50
+type Roll = Int where -180 <= it <= 180
+type Percent = Int where -100 <= it <= 100
+
+test "one crooked panel is found exactly, from wherever the photo was taken" (
+  rows: Count,
+  columns: Count,
+  which: u8,
+  amounts: [Percent; 4],
+  side: Slant,
+  above: Slant,
+  roll: Roll,
+) {
+  wall = sample_wall(rows, columns)
+  var hangs = hung_true(wall)
+  hangs[Int(which) % hangs.size] = Hang {
+    tilt: F64(amounts[0]) / 50.0,
+    scale: 1.0 + F64(amounts[1]) / 5000.0,
+    x: F64(amounts[2]) / 5.0,
+    y: F64(amounts[3]) / 5.0,
+  }
+
+  view = View { side: F64(side), above: F64(above), roll: F64(roll) }
+  for panel, fit in fit_panels(wall, photograph(wall, hangs, view)) {
+    expect_fit(fit, hangs[panel])
+    expect fit.worst_miss < 1e-3
+  }
+}
+
+test "every panel may be crooked, and four dots are enough" {
+  wall = sample_wall(1, 5)
+  hangs = [
+    Hang { tilt: 0.3, scale: 1.002, x: -2.0, y: 0.0 },
+    Hang { tilt: -0.2, scale: 1.0, x: 1.5, y: -3.0 },
+    Hang { tilt: 0.0, scale: 0.997, x: 4.0, y: 2.2 },
+    Hang { tilt: 0.1, scale: 0.999, x: 0.0, y: 5.0 },
+    Hang { tilt: -0.4, scale: 1.001, x: -0.7, y: -1.0 },
+  ]
+  var seen = photograph(wall, hangs, from_the_side)
+  for edit panel in seen { panel = panel.filter(dot => dot.number is 1 | 3 | 7 | 9) }
+  for panel, fit in fit_panels(wall, seen) { expect_fit(fit, hangs[panel]) }
+}
+
+test "the smallest walls can be fitted" {
+  hangs = each([Hang {}][..], [Hang {}, Hang { x: 3.0, y: 2.0 }][..])
+  wall = sample_wall(1, hangs.size)
+  for panel, fit in fit_panels(wall, photograph(wall, hangs, from_the_side)) {
+    expect_fit(fit, hangs[panel])
+  }
+}
+
+test "a mistyped dot is picked out, and spoils no panel's offset" (which: u8, dot: DotNumber) {
+  wall = sample_wall(2, 2)
+  var seen = photograph(wall, hung_true(wall), from_the_side)
+  mistyped = Int(which) % 4
+  slip = each(-20.0, 300.0, 27_000.0)
+  seen[mistyped][dot - 1].at.x += slip
+  fits = fit_panels(wall, seen)
+  expect fits[mistyped].worst_dot == dot and (fits[mistyped].worst_miss - slip.abs()).abs() < 0.1
+  for panel, fit in fits {
+    expect offset_error(fit, Hang {}) < 0.1
+    expect panel == mistyped or fit.worst_miss < 0.1
+  }
+}
+
+test "a panel whose dots are nonsense doesn't spoil the others" (seed: u32) {
+  wall = sample_wall(3, 3)
+  var seen = photograph(wall, hung_true(wall), from_the_side), rng = random.new(seed)
+  garbled = rng.below(9)
+  seen[garbled] = seen[garbled].map(dot => Dot { ..dot, at: vec2(rng.float(), rng.float()) * 4e3 })
+  for panel, fit in fit_panels(wall, seen) {
+    expect if panel == garbled { fit.worst_miss > 100.0 } else { offset_error(fit, Hang {}) < 0.25 }
+  }
+}
+
+// A photo pixel is about 1.45 panel pixels here, so rounding puts a dot out by 0.6 of those on
+// average (root mean square). Errors at the seams grow in proportion to that.
+test "dots read to the nearest pixel leave the seams about as far out as the dots are" {
+  wall = sample_wall(3, 3)
+  var errors = List<F64>()
+  for side in [-25.0, 0.0, 6.5, 15.0] {
+    for roll in -10..=10 {
+      var seen = photograph(wall, hung_true(wall), View { side, above: 7.0, roll: F64(roll) })
+      for edit panel in seen {
+        panel = panel.map(dot => Dot { ..dot, at: dot.at.map(F64.round) })
+      }
+
+      fits = fit_panels(wall, seen)
+      for panel, fit in fits {
+        here = Hang { x: F64(fit.offset.x), y: F64(fit.offset.y) }
+        if panel % 3 > 0 { errors.push(offset_error(fits[panel - 1], here)) }
+        if panel >= 3 { errors.push(offset_error(fits[panel - 3], here)) }
+      }
+    }
+  }
+
+  expect (errors.sum(error => error * error) / F64(errors.size)).sqrt() < 0.6
+  expect errors.all(error => error < 2.0)
+}
+
+test "dots that are all at one point have no fit" {
+  heap: PanelDots = List.filled_by(9, index => Dot { number: index + 1, at: vec2(5.0, 5.0) })
+  expect fit_panels(sample_wall(1, 2), [heap, heap]) fails NoFit {}
+}
+
+test "any dots at all are fitted or refused, without a panic" (points: [(F64, F64); 8]) {
+  var form = "panel,dot,x,y\n"
+  for index, (x, y) in points { form.add("r1c{index / 4 + 1},{index % 4 + 1},{x},{y}\n") }
+  wall = sample_wall(1, 2)
+  seen = dots.parse(wall, form) catch _ { return }
+  _ = fit_panels(wall, seen) catch NoFit(_) { return }
+}
