@@ -3,6 +3,7 @@ import cli
 import io
 import system
 import ./dots
+import ./fit { PanelFit }
 import ./layout { Offset, Scale }
 import ./pattern
 import ./report
@@ -15,12 +16,25 @@ type Command =
 
 data CropOptions {
   wall: cli.File,
-  scale: Scale?,   // source pixels for each panel pixel (default: fill the source)
-  out: cli.File?,  // write the rectangles to this file, and not to standard output
+  // the dots' positions in the photo (default: assume that every panel hangs true)
+  dots: cli.File?,
+  tolerance: Tolerance = 3.0,  // photo pixels by which a dot may miss before the fit is poor
+  scale: Scale?,               // source pixels for each panel pixel (default: fill the source)
+  out: cli.File?,              // write the rectangles to this file, and not to standard output
 }
 
+type Tolerance = F64 where it > 0.0, "must be above 0"
+
 Command is cli.Cli
-CropOptions is cli.Cli { wall as "WALL", scale as "--scale", out as "-o --out" }
+
+CropOptions is cli.Cli {
+  wall as "WALL", dots as "DOTS", tolerance as "--tolerance PX", out as "-o --out"
+}
+
+// Exit codes.
+const success: u8 = 0
+const poor_fit: u8 = 1
+const stopped: u8 = 2
 
 // Why a command stopped, in words for the installer.
 type Refusal { message: Text }
@@ -47,13 +61,20 @@ fn write_patterns(wall: Wall, folder: Path) {
   }
 }
 
-fn crop(options: CropOptions) {
-  if options.out is some(out) and io.is_same_file(out.path(), options.wall.path()) {
-    fail refusal(out, "the output would overwrite an input")
-  }
+fn fit_from_file(wall: Wall, file: cli.File) -> List<PanelFit> {
+  text = io.read_text(file.path())
+  seen = dots.parse(wall, text) catch e { fail refusal(file, "{e}") }
+  fit.fit_panels(wall, seen) catch _ { fail refusal(file, "these dots don't look like the wall") }
+}
 
-  wall = read_wall(options.wall)
-  offsets = List.filled(wall.panel_count(), Offset {})
+fn refuse_to_overwrite(input: cli.File?, out: cli.File?) {
+  (some(source), some(target)) = (input, out) else return
+  if io.is_same_file(source.path(), target.path()) {
+    fail refusal(target, "the output would overwrite an input")
+  }
+}
+
+fn write_crops(wall: Wall, offsets: [Offset], options: CropOptions) {
   scale = options.scale else layout.filling_scale(wall, offsets)
   planned = layout.plan(wall, offsets, scale) catch e {
     fail Refusal { message: report.explain(wall, e) }
@@ -63,13 +84,34 @@ fn crop(options: CropOptions) {
   io.print_error(report.layout_summary(planned))
 }
 
-fn run(command: Command) -> u8 {
-  match command {
-    :pattern(wall_file, folder) => write_patterns(read_wall(wall_file), folder.path())
-    :crop(options) => crop(options)
+// Returns the exit code.
+fn crop(options: CropOptions) -> u8 {
+  refuse_to_overwrite(options.wall, options.out)
+  refuse_to_overwrite(options.dots, options.out)
+  wall = read_wall(options.wall)
+  dots_file = options.dots else {
+    write_crops(wall, List.filled(wall.panel_count(), Offset {}), options)
+    return success
   }
 
-  0
+  // Poor panels are named first, since they're the likely cause if the crops are then refused.
+  fits = fit_from_file(wall, dots_file)
+  poor_fits = report.poor_fits(wall, fits, options.tolerance)
+  io.print_error(report.fit_table(wall, fits))
+  for line in poor_fits { io.print_error(line) }
+
+  write_crops(wall, fits.map(panel => panel.offset), options)
+  if poor_fits.is_empty() { success } else { poor_fit }
+}
+
+fn run(command: Command) -> u8 {
+  match command {
+    :pattern(wall_file, folder) => {
+      write_patterns(read_wall(wall_file), folder.path())
+      success
+    }
+    :crop(options) => crop(options)
+  }
 }
 
 fn main() -> u8 {
@@ -80,6 +122,6 @@ fn main() -> u8 {
       io.Error(failure) => "{failure.unquoted()}"
     }
 
-    io.report(2, "bezelmap: {system.unquoted_line(message)}")
+    io.report(stopped, "bezelmap: {system.unquoted_line(message)}")
   }
 }

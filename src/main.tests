@@ -1,6 +1,7 @@
 // These tests run the real main on a simulated machine.
 import server/scenarios { CommandResult, read_file, run_command, write_file }
-import ./samples { sample_wall_json }
+import ./photos { Hang, View, photograph }
+import ./samples { sample_wall, sample_wall_json }
 
 fn with_tool(scene: fn()) {
   scenarios.run(main, autostart: false, files: [("wall.json", sample_wall_json)], scene)
@@ -77,6 +78,9 @@ test "the output can't replace an input" with scenarios {
   with_tool(() => {
     expect run_command("crop wall.json -o ./wall.json")
       == refused("./wall.json: the output would overwrite an input")
+    write_file("dots.csv", "an hour of typing")
+    expect run_command("crop wall.json dots.csv -o dots.csv")
+      == refused("dots.csv: the output would overwrite an input")
   })
 }
 
@@ -88,5 +92,99 @@ test "pattern writes a blank form, but never over one that's been filled in" wit
     expect run_command("pattern wall.json out")
       == CommandResult { stderr: "dots.csv is already there, and was left as it is\n" }
     expect read_file("out/dots.csv") == "filled in"
+  })
+}
+
+const hung_true = [Hang {}; 4]
+
+fn photo_of(hangs: [Hang]) -> List<dots.PanelDots> {
+  photograph(sample_wall(2, 2), hangs, View { side: -20.0, above: 8.0, roll: 3.0 })
+}
+
+fn crop_from(seen: [dots.PanelDots], options: Str = "") -> CommandResult {
+  var form = "panel,dot,x,y\n"
+  for panel, panel_dots in seen {
+    for dot in panel_dots {
+      form.add("r{panel / 2 + 1}c{panel % 2 + 1},{dot.number},{dot.at.x},{dot.at.y}\n")
+    }
+  }
+
+  write_file("dots.csv", form)
+  run_command("crop wall.json dots.csv --scale 1 {options}")
+}
+
+fn poor_lines(result: CommandResult) -> List<Text> {
+  result.stderr.lines().filter(line => line.starts_with("poor fit")).map(line => Text(line))
+}
+
+test "a photo of a wall that hangs true gives the even grid" with scenarios {
+  with_tool(() => {
+    result = crop_from(photo_of(hung_true))
+    expect result.exit_code == 0 and result.stdout == even_crops
+  })
+}
+
+test "a crooked panel is measured, and its crop follows it" with scenarios {
+  with_tool(() => {
+    crooked = Hang { tilt: 0.25, scale: 1.001, x: -3.2, y: 4.6 }
+    expect crop_from(photo_of([Hang {}, crooked, Hang {}, Hang {}])) == CommandResult {
+      stdout: even_crops.replace("r1c2,3845,1072", "r1c2,3842,1077"),
+      stderr: """
+        panel  tilt (deg)  right (px)  down (px)   scale  miss (photo px)
+        r1c1         0.00        0.00       0.00  1.0000              0.0
+        r1c2         0.25       -3.20       4.60  1.0010              0.0
+        r2c1         0.00        0.00       0.00  1.0000              0.0
+        r2c2         0.00        0.00       0.00  1.0000              0.0
+        {summary}
+        """,
+    }
+  })
+}
+
+test "a mistyped dot is named, and the crops are still right" with scenarios {
+  with_tool(() => {
+    var seen = photo_of(hung_true)
+    seen[2][5].at.y += 90.0
+    result = crop_from(seen)
+    expect result.exit_code == 1 and result.stdout == even_crops
+    expect poor_lines(result) == ["poor fit: r2c1: dot 6 is 90.0 photo px from its fitted place"]
+    expect crop_from(seen, "--tolerance 91").exit_code == 0
+  })
+}
+
+test "panels that are upside down, zoomed or cabled in each other's place are named"
+    with scenarios {
+  with_tool(() => {
+    wrong = crop_from(photo_of([Hang { tilt: 179.0 }, Hang {}, Hang {}, Hang { scale: 1.05 }]))
+    expect wrong.exit_code == 1
+    expect poor_lines(wrong) == [
+      "poor fit: r1c1: it's tilted by 179.00 degrees",
+      "poor fit: r2c2: it's 105.0% of the usual size",
+    ]
+
+    var swapped = photo_of(hung_true)
+    swapped.swap(0, 1)
+    expect poor_lines(crop_from(swapped))
+      == ["r1c1", "r1c2"].map(name => "poor fit: {name}: it's far from its place in the grid")
+  })
+}
+
+test "panels that seem to overlap get no crops" with scenarios {
+  with_tool(() => {
+    result = crop_from(photo_of([Hang {}, Hang { x: -12.0 }, Hang {}, Hang {}]))
+    expect result.exit_code == 2 and result.stdout == ""
+    expect result.stderr.contains("bezelmap: r1c1 and r1c2 would show the same pixels")
+  })
+}
+
+test "a dots file that's unfinished or meaningless is refused" with scenarios {
+  with_tool(() => {
+    form = dots.blank_form(sample_wall(2, 2))
+    write_file("dots.csv", form)
+    expect run_command("crop wall.json dots.csv")
+      == refused("dots.csv: r1c1 needs at least 4 dots, but has 0")
+    write_file("dots.csv", form.replace(",,", ",0,0"))
+    expect run_command("crop wall.json dots.csv")
+      == refused("dots.csv: these dots don't look like the wall")
   })
 }

@@ -1,4 +1,7 @@
 // What the commands print.
+import unicode
+import ./faults { Fault }
+import ./fit { PanelFit }
 import ./layout { Layout, NoLayout }
 import ./wall { Wall }
 
@@ -9,6 +12,52 @@ pub fn crops_csv(wall: Wall, layout: Layout) -> Text {
   }
 
   csv
+}
+
+// Like `to_fixed`, but never gives -0.00.
+fn fixed(value: F64, places: u8) -> Text {
+  text = value.to_fixed(places)
+  if text.to_float() == 0.0 { text.trim_prefix("-") } else { text }
+}
+
+pub fn fit_table(wall: Wall, fits: [PanelFit]) -> Text {
+  var rows: List<List<Text>> = [
+    ["panel", "tilt (deg)", "right (px)", "down (px)", "scale", "miss (photo px)"],
+  ]
+  for panel, fit in fits {
+    rows.push([
+      wall.panel_name(panel),
+      fixed(fit.tilt_degrees, 2),
+      fixed(F64(fit.offset.x), 2),
+      fixed(F64(fit.offset.y), 2),
+      fixed(fit.scale, 4),
+      fixed(fit.worst_miss, 1),
+    ])
+  }
+
+  unicode.format_table(rows, [:left, :right, :right, :right, :right, :right]).trim_end()
+}
+
+fn describe(fault: Fault, fit: PanelFit) -> Text {
+  match fault {
+    :stray_dot => "dot {fit.worst_dot} is {fixed(fit.worst_miss, 1)} photo px from its fitted place"
+    :tilted => "it's tilted by {fixed(fit.tilt_degrees, 2)} degrees"
+    :wrong_size => "it's {fixed(fit.scale * 100.0, 1)}% of the usual size"
+    :out_of_place => "it's far from its place in the grid"
+  }
+}
+
+// Returns a line for each panel whose fit is poor.
+pub fn poor_fits(wall: Wall, fits: [PanelFit], tolerance: F64) -> List<Text> {
+  var lines = List<Text>()
+  for panel, fit in fits {
+    reasons = faults.faults_of(fit, wall.panel, tolerance).map(fault => describe(fault, fit))
+    if not reasons.is_empty() {
+      lines.push("poor fit: {wall.panel_name(panel)}: {reasons.join("; ")}")
+    }
+  }
+
+  lines
 }
 
 pub fn layout_summary(layout: Layout) -> Text {

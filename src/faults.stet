@@ -1,0 +1,25 @@
+// Decides whether a panel's fit is poor.
+import ./fit { PanelFit }
+import ./wall { Resolution }
+
+// Past these, a panel isn't slightly off. It's badly hung, set up wrongly or given another's dots.
+pub const max_tilt_degrees = 1.0
+pub const max_scale_error = 0.02
+pub const max_offset_share = 0.05  // of the panel's width or height
+
+pub type Fault = stray_dot | tilted | wrong_size | out_of_place
+
+// `tolerance` is how far a dot may be from its fitted place, in photo pixels. Each test is written
+// so that a NaN fails it.
+pub fn faults_of(fit: PanelFit, panel: Resolution, tolerance: F64) -> List<Fault> {
+  var faults = List<Fault>()
+  if not (fit.worst_miss <= tolerance) { faults.push(:stray_dot) }
+  if not (fit.tilt_degrees.abs() <= max_tilt_degrees) { faults.push(:tilted) }
+  if not ((fit.scale - 1.0).abs() <= max_scale_error) { faults.push(:wrong_size) }
+  if F64(fit.offset.x).abs() > max_offset_share * F64(panel.width)
+      or F64(fit.offset.y).abs() > max_offset_share * F64(panel.height) {
+    faults.push(:out_of_place)
+  }
+
+  faults
+}
