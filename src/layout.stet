@@ -1,4 +1,5 @@
 // Turns the panels' fitted offsets into crop rectangles. All of it is exact integer arithmetic.
+import ./rules
 import ./wall { Frame, Millimetres, Wall }
 
 // Source pixels for each panel pixel.
@@ -30,6 +31,9 @@ pub type NoLayout =
 // Converts a length of `numerator / denominator` panel pixels to the nearest whole source pixels.
 // Sizes, gaps and offsets are all rounded here, and so in the same way.
 fn to_source(numerator: Int, denominator: Int, scale: Scale) -> Int {
+  require denominator >= 1
+  claim rules.is_nearest(result, numerator * scale.units, denominator * 1_000_000)
+
   numerator.mul_div(scale.units, denominator * 1_000_000, :half_up)
     else panic("the ranges of the wall, the offsets and the scale keep a length within an Int")
 }
@@ -51,6 +55,20 @@ fn grid_at(wall: Wall, scale: Scale) -> Grid {
 }
 
 fn place_crops(wall: Wall, grid: Grid, offsets: [Offset], scale: Scale) -> List<Rect> {
+  claim result.size == offsets.size
+  claim every panel, crop in result {
+    crop.width == grid.width
+      and crop.height == grid.height
+      and crop.x
+        == grid.x
+          + (panel % wall.columns) * (grid.width + grid.gap_x)
+          + to_source(offsets[panel].x.units, 1000, scale)
+      and crop.y
+        == grid.y
+          + (panel / wall.columns) * (grid.height + grid.gap_y)
+          + to_source(offsets[panel].y.units, 1000, scale)
+  }
+
   var crops = List<Rect>()
   for panel, offset in offsets {
     x = grid.x + wall.column_of(panel) * (grid.width + grid.gap_x)
@@ -69,6 +87,12 @@ fn place_crops(wall: Wall, grid: Grid, offsets: [Offset], scale: Scale) -> List<
 // Returns the smallest rectangle that holds all of them.
 fn bounds(rects: [Rect]) -> Rect {
   require rects.size > 0
+  claim every rect in rects {
+    result.x <= rect.x
+      and rect.x + rect.width <= result.x + result.width
+      and result.y <= rect.y
+      and rect.y + rect.height <= result.y + result.height
+  }
 
   var left = rects[0].x, top = rects[0].y, right = left, bottom = top
   for rect in rects {
@@ -92,6 +116,8 @@ fn Rect.overlaps(self, other: Rect) -> Bool {
 
 // Compares every pair, since a wrong fit can put a panel anywhere.
 fn refuse_overlaps(crops: [Rect]) {
+  claim if succeeds { rules.no_pixel_shown_twice(crops) }
+
   for second, crop in crops {
     for first in 0..second {
       if crops[first].overlaps(crop) { fail NoLayout.overlap(first, second) }
@@ -102,6 +128,25 @@ fn refuse_overlaps(crops: [Rect]) {
 // Lays the crops out in the middle of the source. `offsets` has one for each panel.
 pub fn plan(wall: Wall, offsets: [Offset], scale: Scale) -> Layout {
   require offsets.size == wall.panel_count()
+  claim if succeeds { result.scale == scale and result.crops.size == offsets.size }
+  claim if succeeds { rules.no_pixel_shown_twice(result.crops) }
+  claim if succeeds {
+    every crop in result.crops { rules.is_inside(crop, wall.source) }
+  }
+
+  claim if succeeds {
+    every crop in result.crops { rules.has_native_size(crop, wall, scale) }
+  }
+
+  claim if succeeds { rules.is_rounded_grid(result.grid, wall, scale) }
+  claim if succeeds {
+    every panel, crop in result.crops {
+      rules.follows_fit(crop, result.grid, wall, panel, offsets[panel], scale)
+    }
+  }
+
+  claim if succeeds { rules.column_gaps_hide_bezels(result, wall, offsets) }
+  claim if succeeds { rules.row_gaps_hide_bezels(result, wall, offsets) }
 
   at_corner = grid_at(wall, scale)
   if at_corner.width == 0 or at_corner.height == 0 { fail NoLayout.empty_crops }

@@ -114,3 +114,49 @@ test "a source that's too small for any scale is refused" {
   wall = Wall { ..sample_wall(2, 3), source: Frame { width: 2, height: 2 } }
   expect plan(wall, in_place(wall), filling_scale(wall, in_place(wall))) fails :empty_crops
 }
+
+// The model works in floats, which are exact here, as the scale and the shifts are in quarters.
+type Quarters = Int where -16 <= it <= 16
+
+test "a wall is refused only if it has to be" (
+  rows: Few,
+  columns: Few,
+  bezel: Few,
+  shifts: [(Quarters, Quarters); 9],
+  size: Few,
+) {
+  scale = 0.25 + 0.5 * F64(size)
+  (width, height) = ((20.0 * scale).round(), (16.0 * scale).round())
+  (gap_x, gap_y) = (((F64(bezel) + 0.3) * scale).round(), (F64(bezel) * scale).round())
+  places = List.filled_by(
+    rows * columns,
+    panel => (
+      F64(panel % columns) * (width + gap_x) + (F64(shifts[panel].0) / 4.0 * scale).round(),
+      F64(panel / columns) * (height + gap_y) + (F64(shifts[panel].1) / 4.0 * scale).round(),
+    ),
+  )
+  var is_possible = true
+  for index, a in places {
+    for b in places[..index] {
+      (across, down) = ((a.0 - b.0).abs(), (a.1 - b.1).abs())
+      if across < width and down < height { is_possible = false }
+      if across + width > 80.0 or down + height > 70.0 { is_possible = false }
+    }
+  }
+
+  offsets = shifts[..rows * columns].map(((x, y)) => Offset {
+    x: Pixels.units(250 * x),
+    y: Pixels.units(250 * y),
+  })
+
+  _ = plan(
+    tiny_wall(rows, columns, bezel),
+    offsets,
+    Ratio.units(250_000 + 500_000 * size),
+  ) catch _ {
+    expect not is_possible
+    return
+  }
+
+  expect is_possible
+}

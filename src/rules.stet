@@ -1,0 +1,100 @@
+// What must hold of the crops, in the terms of SPEC.md. Only claims use these, and they share no
+// arithmetic with the code that they judge.
+//
+// A scale's `units` are millionths and an offset's are thousandths, so their product is billionths
+// of a source pixel.
+import ./layout { Grid, Layout, Offset, Rect, Scale, Shift }
+import ./wall { Frame, Wall }
+
+// Whether `pixels` is within half a pixel of `numerator / denominator`.
+pub spec fn is_nearest(pixels: Int, numerator: Int, denominator: Int) -> Bool {
+  -denominator <= 2 * (pixels * denominator - numerator) <= denominator
+}
+
+pub spec fn shows(crop: Rect, x: Int, y: Int) -> Bool {
+  crop.x <= x < crop.x + crop.width and crop.y <= y < crop.y + crop.height
+}
+
+pub spec fn no_pixel_shown_twice(crops: [Rect]) -> Bool {
+  every second in 0..crops.size {
+    every first in 0..second {
+      every x: Int, y: Int {
+        not (shows(crops[first], x, y) and shows(crops[second], x, y))
+      }
+    }
+  }
+}
+
+pub spec fn is_inside(crop: Rect, frame: Frame) -> Bool {
+  0 <= crop.x < crop.x + crop.width <= frame.width
+    and 0 <= crop.y < crop.y + crop.height <= frame.height
+}
+
+pub spec fn has_native_size(crop: Rect, wall: Wall, scale: Scale) -> Bool {
+  is_nearest(crop.width, wall.panel.width * scale.units, 1_000_000)
+    and is_nearest(crop.height, wall.panel.height * scale.units, 1_000_000)
+}
+
+// Whether `gap` is the nearest whole source pixels to two bezels, given in thousandths of a mm.
+pub spec fn is_rounded_bezel(gap: Int, bezels: Int, wall: Wall, scale: Scale) -> Bool {
+  is_nearest(gap, bezels * wall.panel.width * scale.units, wall.picture_width_mm.units * 1_000_000)
+}
+
+pub spec fn is_rounded_grid(grid: Grid, wall: Wall, scale: Scale) -> Bool {
+  is_rounded_bezel(grid.gap_x, wall.bezel_mm.right.units + wall.bezel_mm.left.units, wall, scale)
+    and is_rounded_bezel(
+      grid.gap_y,
+      wall.bezel_mm.bottom.units + wall.bezel_mm.top.units,
+      wall,
+      scale,
+    )
+}
+
+// Whether `edge` is within half a pixel of a fitted edge, which is `shift` away from `in_grid`.
+pub spec fn is_rounded_edge(edge: Int, in_grid: Int, shift: Shift, scale: Scale) -> Bool {
+  is_nearest(edge - in_grid, shift.units * scale.units, 1_000_000_000)
+}
+
+// The size is exactly the grid's, so the far edges are moved by the same amount as the near ones.
+pub spec fn follows_fit(
+  crop: Rect,
+  grid: Grid,
+  wall: Wall,
+  panel: Int,
+  offset: Offset,
+  scale: Scale,
+) -> Bool {
+  left = grid.x + (panel % wall.columns) * (grid.width + grid.gap_x)
+  top = grid.y + (panel / wall.columns) * (grid.height + grid.gap_y)
+  crop.width == grid.width
+    and crop.height == grid.height
+    and is_rounded_edge(crop.x, left, offset.x, scale)
+    and is_rounded_edge(crop.y, top, offset.y, scale)
+}
+
+// Whether a gap is `bezel` when the panels on each side are shifted alike, and otherwise differs
+// from it by how far they were shifted apart, to within a pixel.
+pub spec fn is_right_gap(gap: Int, bezel: Int, before: Shift, after: Shift, scale: Scale) -> Bool {
+  error = (gap - bezel) * 1_000_000_000 - (after.units * scale.units - before.units * scale.units)
+  if before == after { gap == bezel } else { -1_000_000_000 <= error <= 1_000_000_000 }
+}
+
+pub spec fn column_gaps_hide_bezels(layout: Layout, wall: Wall, offsets: [Offset]) -> Bool {
+  crops = layout.crops
+  crops.size == offsets.size and every right in 1..crops.size {
+    if right % wall.columns != 0 {
+      left = right - 1
+      gap = crops[right].x - (crops[left].x + crops[left].width)
+      is_right_gap(gap, layout.grid.gap_x, offsets[left].x, offsets[right].x, layout.scale)
+    }
+  }
+}
+
+pub spec fn row_gaps_hide_bezels(layout: Layout, wall: Wall, offsets: [Offset]) -> Bool {
+  crops = layout.crops
+  crops.size == offsets.size and every below in wall.columns..crops.size {
+    above = below - wall.columns
+    gap = crops[below].y - (crops[above].y + crops[above].height)
+    is_right_gap(gap, layout.grid.gap_y, offsets[above].y, offsets[below].y, layout.scale)
+  }
+}
