@@ -11,7 +11,7 @@ pub const min_dots = 4
 // Far beyond any photo, and small enough to square safely.
 const max_coordinate = 1e9
 
-// `at` is in photo pixels, to the right and down.
+// `at` is in photo pixels.
 pub data Dot { number: DotNumber, at: Vec2<F64> }
 pub type PanelDots = List<Dot> where it.size >= min_dots
 

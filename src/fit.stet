@@ -85,6 +85,13 @@ pub fn fit_panels(wall: Wall, seen: [PanelDots]) -> List<PanelFit> {
 
   var panels = seen.map(panel_dots => sightings_of(wall, panel_dots))
 
+  // Some tools measure y upward, and some cameras mirror. No pose can undo that, so it's done here.
+  if scene.is_mirrored(panels) {
+    for edit sightings in panels {
+      for edit sighting in sightings { sighting.in_photo.y = -sighting.in_photo.y }
+    }
+  }
+
   // The solver wants the photo centred on the wall, and zoomed so that a panel's radius is 1.
   in_photo = panels.map(sightings => scene.rough_pose(sightings))
   middle = median_point(in_photo.map(pose => pose.centre))

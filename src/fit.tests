@@ -59,6 +59,21 @@ test "every panel may be crooked, and four dots are enough" {
   for panel, fit in fit_panels(wall, seen) { expect_fit(fit, hangs[panel]) }
 }
 
+test "a mirrored photo gives the same fit, whichever dots were entered" {
+  wall = sample_wall(2, 2)
+  hangs = [Hang {}, Hang { tilt: 0.3, x: 3.0, y: 2.0 }, Hang {}, Hang {}]
+  mirror = each(vec2(1.0, 1.0), vec2(1.0, -1.0), vec2(-1.0, 1.0))
+  entered = each("123456789", "1379", "2468", "1357", "1235")
+  var seen = photograph(wall, hangs, from_the_side)
+  for edit panel in seen {
+    panel = panel
+      .filter(dot => entered.contains("{dot.number}"))
+      .map(dot => Dot { ..dot, at: dot.at.times(mirror) })
+  }
+
+  for panel, fit in fit_panels(wall, seen) { expect_fit(fit, hangs[panel]) }
+}
+
 test "the smallest walls can be fitted" {
   hangs = each([Hang {}][..], [Hang {}, Hang { x: 3.0, y: 2.0 }][..])
   wall = sample_wall(1, hangs.size)

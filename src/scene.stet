@@ -35,6 +35,22 @@ pub fn Camera.locate<T: Elementary>(self, pose: Pose<T>, on_panel: Vec2<T>) -> V
   @transform().times(pose.transform()).project(on_panel)
 }
 
+// Whether most triangles of these dots go round the other way in the photo than on their panels.
+// Each votes with its area on the panel, so three dots in a line have no say, and a typo no extra.
+pub fn is_mirrored(panels: [List<Sighting>]) -> Bool {
+  var balance = 0.0
+  for dots in panels {
+    for index in 2..dots.size {
+      (a, b, c) = (dots[index - 2], dots[index - 1], dots[index])
+      known = (b.on_panel - a.on_panel).cross(c.on_panel - a.on_panel)
+      seen = (b.in_photo - a.in_photo).cross(c.in_photo - a.in_photo)
+      balance += if seen < 0.0 { -known } else { known }
+    }
+  }
+
+  balance < 0.0
+}
+
 // Estimates a pose as if the camera were square on. Each pair of dots suggests a tilt and a scale,
 // and the median outvotes a dot that was mistyped.
 pub fn rough_pose(sightings: [Sighting]) -> Pose<F64> {
