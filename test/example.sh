@@ -1,0 +1,23 @@
+#!/bin/sh
+# Runs README.md's example through the built program.
+set -eu
+example=$(dirname "$0")/../example
+
+"$PROGRAM" pattern "$example/wall.json" patterns
+test "$(ls patterns | tr '\n' ' ')" = "dots.csv r1c1.svg r1c2.svg r2c1.svg r2c2.svg "
+
+"$PROGRAM" crop "$example/wall.json" "$example/dots.csv" -o crops.csv
+diff - crops.csv <<END
+panel,x,y,width,height
+r1c1,3,0,1912,1075
+r1c2,1924,2,1912,1075
+r2c1,3,1085,1912,1075
+r2c2,1922,1081,1912,1075
+END
+
+# With one dot mistyped, its panel is named and the exit code is 1.
+sed 's/^r1c1,1,/&9/' "$example/dots.csv" > dots.csv
+code=0
+"$PROGRAM" crop "$example/wall.json" dots.csv > /dev/null 2> report || code=$?
+test "$code" = 1
+test "$(grep '^poor fit' report | cut -d ' ' -f 3-5)" = "r1c1: dot 1"

@@ -1,0 +1,40 @@
+#!/bin/sh
+# Crops a wall of SIDE by SIDE panels, photographed from one side, with one panel out of place.
+set -eu
+side=${SIDE:-48}
+
+cat > wall.json <<END
+{
+  "source": {"width": 1000000, "height": 1000000},
+  "rows": $side,
+  "columns": $side,
+  "panel": {"width": 1920, "height": 1080},
+  "picture_width_mm": 960,
+  "bezel_mm": {"left": 2.6, "right": 2.6, "top": 3, "bottom": 3}
+}
+END
+
+awk -v side="$side" 'BEGIN {
+  print "panel,dot,x,y"
+  for (row = 1; row <= side; row++) for (column = 1; column <= side; column++) {
+    for (dot = 0; dot < 9; dot++) {
+      x = column * 1930.4 + (dot % 3) * 720 + (row == 10 && column == 20 ? 3 : 0)
+      y = row * 1092 + int(dot / 3) * 405
+      depth = 1 + x / 2000000
+      printf "r%dc%d,%d,%.6f,%.6f\n", row, column, dot + 1, x / depth, y / depth
+    }
+  }
+}' > dots.csv
+
+"$PROGRAM" crop wall.json dots.csv --scale 1 -o crops.csv 2> report
+
+# The grid is centred, with 10 pixels between columns and 12 between rows.
+awk -v side="$side" 'BEGIN {
+  print "panel,x,y,width,height"
+  left = (1000000 - (side * 1930 - 10)) / 2
+  top = (1000000 - (side * 1092 - 12)) / 2
+  for (row = 1; row <= side; row++) for (column = 1; column <= side; column++) {
+    x = left + (column - 1) * 1930 + (row == 10 && column == 20 ? 3 : 0)
+    printf "r%dc%d,%d,%d,1920,1080\n", row, column, x, top + (row - 1) * 1092
+  }
+}' | cmp - crops.csv
