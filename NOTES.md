@@ -22,3 +22,15 @@
 5. The gap between neighbours is the bezel width to the nearest pixel, and differs from that only by
    how far the panels were found to hang out of place.
 6. A panel whose dots don't fit is named, and doesn't spoil the fit of the others.
+
+## Other rules
+- Tilt, scale and offset are measured against the wall's median panel, since a photo has no level or
+  ruler. So a single panel always fits as true, and of two that disagree, either may get the blame.
+- Halves round away from zero. Offsets are kept to a thousandth of a panel pixel before rounding.
+- A panel with a poor fit still gets the rectangle that its fit gives.
+- If fitted panels would share pixels, the wall is refused, and no rectangle is nudged to make room.
+  With no bezels at all, a photo's noise alone can cause that, so use the even grid.
+- The photo may be turned or mirrored, so y may be measured up or down.
+- `pattern` replaces its pictures, but never a dots.csv. `crop` refuses to write over its inputs.
+- A wall has at most 256 rows and 256 columns. The other ranges, all far beyond real hardware, are
+  at the top of src/wall.stet, and millimetres have at most three decimal places.
