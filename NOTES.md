@@ -25,7 +25,10 @@
 
 ## Other rules
 - Tilt, scale and offset are measured against the wall's median panel, since a photo has no level or
-  ruler. So a single panel always fits as true, and of two that disagree, either may get the blame.
+  ruler. So a single panel always fits as true, and of two that disagree, either or both may get the
+  blame. The same goes for a wall whose two halves disagree.
+- A poor panel has no say in the perspective or the median, unless its only fault is one stray dot
+  of five or more. So `--tolerance` can change the fit. At most half of the panels are left out.
 - Halves round away from zero. Offsets are kept to a thousandth of a panel pixel before rounding.
 - A panel with a poor fit still gets the rectangle that its fit gives.
 - If fitted panels would share pixels, the wall is refused, and no rectangle is nudged to make room.

@@ -7,6 +7,8 @@ pub const max_tilt_degrees = 1.0
 pub const max_scale_error = 0.02
 pub const max_offset_share = 0.05  // of the panel's width or height
 
+pub const default_tolerance = 3.0  // photo pixels
+
 pub type Fault = stray_dot | tilted | wrong_size | out_of_place
 
 // `tolerance` is how far a dot may be from its fitted place, in photo pixels. Each test is written
@@ -22,4 +24,21 @@ pub fn faults_of(fit: PanelFit, panel: Resolution, tolerance: F64) -> List<Fault
   }
 
   faults
+}
+
+// Ranks fits by their worst measure as a share of its limit, so a poor one is over 1.
+pub fn severity(fit: PanelFit, panel: Resolution, tolerance: F64) -> F64 {
+  shares = [
+    fit.worst_miss / tolerance,
+    fit.tilt_degrees.abs() / max_tilt_degrees,
+    (fit.scale - 1.0).abs() / max_scale_error,
+    F64(fit.offset.x).abs() / (max_offset_share * F64(panel.width)),
+    F64(fit.offset.y).abs() / (max_offset_share * F64(panel.height)),
+  ]
+  var worst = 0.0
+  for share in shares {
+    worst = max(worst, if share.is_nan() { F64.infinity() } else { share })
+  }
+
+  worst
 }

@@ -6,10 +6,24 @@ const perfect = PanelFit {
   offset: Offset {},
   worst_dot: 1,
   worst_miss: 0.0,
+  miss_without_typo: 0.0,
 }
 
 fn judged(fit: PanelFit) -> List<Fault> {
   faults_of(fit, Resolution { width: 1920, height: 1080 }, 3.0)
+}
+
+// Otherwise a panel could be left out of the fit without being named, or the other way round.
+test "a fit's severity is over 1 just when it's poor" {
+  fit = PanelFit {
+    ..perfect,
+    worst_miss: each(3.0, 3.01, F64.nan()),
+    tilt_degrees: each(1.0, -1.01, F64.nan()),
+    scale: each(1.019, 0.979, F64.nan()),
+    offset: each(Offset { x: 96, y: -54 }, Offset { x: -96.001 }, Offset { y: -54.001 }),
+  }
+
+  expect (severity(fit, Resolution { width: 1920, height: 1080 }, 3.0) > 1.0) == (judged(fit) != [])
 }
 
 expect judged(perfect) == []

@@ -2,6 +2,9 @@
 //
 // A photo can't say which way is level or how far away the wall is, so everything is measured
 // against the wall's typical (median) panel. One panel that's off then gets all of the blame.
+//
+// The camera and the typical panel come from the *witnesses*, which consensus.stet chooses. Any
+// other panel is measured against them, and has no say in another panel's fit.
 import vectors { Vec2, vec2 }
 import extra/space
 import ./dots { PanelDots }
@@ -9,7 +12,7 @@ import ./layout { Offset, Pixels, Shift }
 import ./median { low_median, median, median_point }
 import ./pattern { DotNumber }
 import ./scene { Pose, Sighting }
-import ./solver
+import ./solver { Solution }
 import ./wall { Wall }
 
 pub data PanelFit {
@@ -17,7 +20,8 @@ pub data PanelFit {
   scale: F64,
   offset: Offset,
   worst_dot: DotNumber,
-  worst_miss: F64,  // how far that dot is from where the fit puts it, in photo pixels
+  worst_miss: F64,         // how far that dot is from where the fit puts it, in photo pixels
+  miss_without_typo: F64,  // the next worst miss, if the panel has a dot to spare
 }
 
 // The dots aren't a picture of this wall, as when they're all at one point.
@@ -48,8 +52,8 @@ fn place_in_grid(wall: Wall, panel: Int) -> Vec2<F64> {
 }
 
 // Turns and zooms the poses so that the typical panel is level and has a scale of 1.
-fn levelled(poses: [Pose<F64>]) -> List<Pose<F64>> {
-  axes = poses.map(pose => space.direction(pose.tilt) * pose.scale)
+fn levelled(poses: [Pose<F64>], witnesses: [Int]) -> List<Pose<F64>> {
+  axes = witnesses.map(panel => space.direction(poses[panel].tilt) * poses[panel].scale)
 
   // Angles are compared with a rough direction, as their own median fails where they wrap around.
   rough = median_point(axes)
@@ -63,37 +67,60 @@ fn levelled(poses: [Pose<F64>]) -> List<Pose<F64>> {
   })
 }
 
+// A panel's wrong dots can put it any distance away, and it still has to be named.
 fn to_shift(pixels: F64) -> Shift {
-  Shift.of(Pixels.from_float(pixels, :half_even) else fail NoFit {}) else fail NoFit {}
+  Pixels.from_float(pixels.clamp(-F64(layout.max_shift), F64(layout.max_shift)), :half_even)
+    else fail NoFit {}
 }
 
 // The low median leaves a panel at exactly 0. A mean of two would split an offset of 3 pixels into
 // -1.5 and 1.5, which round to 4 apart.
-fn offsets_of(wall: Wall, poses: [Pose<F64>]) -> List<Offset> {
+fn offsets_of(wall: Wall, poses: [Pose<F64>], witnesses: [Int]) -> List<Offset> {
   var moves = List<Vec2<F64>>()
   for panel, pose in poses {
     moves.push(pose.centre * panel_radius(wall) - place_in_grid(wall, panel))
   }
 
-  typical = vec2(low_median(moves.map(move => move.x)), low_median(moves.map(move => move.y)))
+  typical = vec2(
+    low_median(witnesses.map(panel => moves[panel].x)),
+    low_median(witnesses.map(panel => moves[panel].y)),
+  )
   moves.map(move => Offset { x: to_shift(move.x - typical.x), y: to_shift(move.y - typical.y) })
 }
 
-// Returns a fit for each panel, given the dots of each.
-pub fn fit_panels(wall: Wall, seen: [PanelDots]) -> List<PanelFit> {
-  require seen.size == wall.panel_count()
+// Fits the camera to the witnesses, and then each other panel to that camera.
+fn solve_from(panels: [List<Sighting>], witnesses: [Int], noise: F64) -> Solution {
+  require witnesses.is_sorted()
+
+  agreed = solver.solve(witnesses.map(panel => panels[panel]), noise)
+  var poses = List<Pose<F64>>(), next = 0
+  for panel, sightings in panels {
+    if witnesses.get(next) == panel {
+      poses.push(agreed.poses[next])
+      next += 1
+    } else {
+      poses.push(solver.solve_pose(agreed.camera, sightings, noise))
+    }
+  }
+
+  Solution { camera: agreed.camera, poses }
+}
+
+// Returns a fit for each panel, given the dots of each. `witnesses` are panel numbers, in order.
+pub fn measure(wall: Wall, seen: [PanelDots], witnesses: [Int]) -> List<PanelFit> {
+  require seen.size == wall.panel_count(), witnesses.size > 0
 
   var panels = seen.map(panel_dots => sightings_of(wall, panel_dots))
 
   // Some tools measure y upward, and some cameras mirror. No pose can undo that, so it's done here.
-  if scene.is_mirrored(panels) {
+  if scene.is_mirrored(witnesses.map(panel => panels[panel])) {
     for edit sightings in panels {
       for edit sighting in sightings { sighting.in_photo.y = -sighting.in_photo.y }
     }
   }
 
   // The solver wants the photo centred on the wall, and zoomed so that a panel's radius is 1.
-  in_photo = panels.map(sightings => scene.rough_pose(sightings))
+  in_photo = witnesses.map(panel => scene.rough_pose(panels[panel]))
   middle = median_point(in_photo.map(pose => pose.centre))
   unit = median(in_photo.map(pose => pose.scale))
   if unit == 0.0 { fail NoFit {} }
@@ -101,18 +128,20 @@ pub fn fit_panels(wall: Wall, seen: [PanelDots]) -> List<PanelFit> {
     for edit sighting in sightings { sighting.in_photo = (sighting.in_photo - middle) / unit }
   }
 
-  solution = solver.solve(panels, reading_noise / unit)
-  poses = levelled(solution.poses)
-  offsets = offsets_of(wall, poses)
+  solution = solve_from(panels, witnesses, reading_noise / unit)
+  poses = levelled(solution.poses, witnesses)
+  offsets = offsets_of(wall, poses, witnesses)
   List.filled_by(poses.size, panel => {
     misses = solution.misses(panel, panels[panel])
     worst = misses.find_max_by(miss => miss) else panic("every panel has dots")
+    spare_dots = if misses.size > dots.min_dots { 1 } else { 0 }
     PanelFit {
       tilt_degrees: poses[panel].tilt.to_degrees(),
       scale: poses[panel].scale,
       offset: offsets[panel],
       worst_dot: seen[panel][worst].number,
       worst_miss: misses[worst] * unit,
+      miss_without_typo: misses.sorted_by(miss => -miss)[spare_dots] * unit,
     }
   })
 }

@@ -1,4 +1,5 @@
 import random
+import ./consensus { fit_panels }
 import ./dots { Dot }
 import ./photos { Hang, View, hung_true, photograph }
 import ./samples { sample_wall }

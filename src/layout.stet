@@ -9,7 +9,8 @@ pub type Scale = Ratio where 0.000001 <= it <= 100_000
 // How far a panel hangs from its place in the grid, in panel pixels to the right and down.
 pub data Offset { x: Shift = 0, y: Shift = 0 }
 pub type Pixels = Decimal(3)
-pub type Shift = Pixels where -1_000_000_000 <= it <= 1_000_000_000
+pub const max_shift: Pixels = 1_000_000_000
+pub type Shift = Pixels where -max_shift <= it <= max_shift
 
 pub data Rect { x: Int, y: Int, width: Int, height: Int }
 

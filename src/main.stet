@@ -2,7 +2,9 @@
 import cli
 import io
 import system
+import ./consensus
 import ./dots
+import ./faults
 import ./fit { PanelFit }
 import ./layout { Offset, Scale }
 import ./pattern
@@ -18,9 +20,10 @@ data CropOptions {
   wall: cli.File,
   // the dots' positions in the photo (default: assume that every panel hangs true)
   dots: cli.File?,
-  tolerance: Tolerance = 3.0,  // photo pixels by which a dot may miss before the fit is poor
-  scale: Scale?,               // source pixels for each panel pixel (default: fill the source)
-  out: cli.File?,              // write the rectangles to this file, and not to standard output
+  // photo pixels by which a dot may miss before the fit is poor
+  tolerance: Tolerance = faults.default_tolerance,
+  scale: Scale?,   // source pixels for each panel pixel (default: fill the source)
+  out: cli.File?,  // write the rectangles to this file, and not to standard output
 }
 
 type Tolerance = F64 where it > 0.0, "must be above 0"
@@ -61,10 +64,12 @@ fn write_patterns(wall: Wall, folder: Path) {
   }
 }
 
-fn fit_from_file(wall: Wall, file: cli.File) -> List<PanelFit> {
+fn fit_from_file(wall: Wall, file: cli.File, tolerance: F64) -> List<PanelFit> {
   text = io.read_text(file.path())
   seen = dots.parse(wall, text) catch e { fail refusal(file, "{e}") }
-  fit.fit_panels(wall, seen) catch _ { fail refusal(file, "these dots don't look like the wall") }
+  consensus.fit_panels(wall, seen, tolerance) catch _ {
+    fail refusal(file, "these dots don't look like the wall")
+  }
 }
 
 fn refuse_to_overwrite(input: cli.File?, out: cli.File?) {
@@ -95,7 +100,7 @@ fn crop(options: CropOptions) -> u8 {
   }
 
   // Poor panels are named first, since they're the likely cause if the crops are then refused.
-  fits = fit_from_file(wall, dots_file)
+  fits = fit_from_file(wall, dots_file, options.tolerance)
   poor_fits = report.poor_fits(wall, fits, options.tolerance)
   io.print_error(report.fit_table(wall, fits))
   for line in poor_fits { io.print_error(line) }

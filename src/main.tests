@@ -152,6 +152,19 @@ test "a mistyped dot is named, and the crops are still right" with scenarios {
   })
 }
 
+test "a panel with several dots out has a say in the others' fit only if it isn't named"
+    with scenarios {
+  with_tool(() => {
+    var seen = photo_of(hung_true)
+    for dot in [0, 4, 7] { seen[3][dot].at.y += 6.0 }
+    untouched = "r1c2         0.00        0.00       0.00  1.0000              0.0"
+    strict = crop_from(seen)
+    expect strict.exit_code == 1 and strict.stderr.contains(untouched)
+    lenient = crop_from(seen, "--tolerance 10")
+    expect lenient.exit_code == 0 and not lenient.stderr.contains(untouched)
+  })
+}
+
 test "panels that are upside down, zoomed or cabled in each other's place are named"
     with scenarios {
   with_tool(() => {

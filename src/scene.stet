@@ -35,6 +35,11 @@ pub fn Camera.locate<T: Elementary>(self, pose: Pose<T>, on_panel: Vec2<T>) -> V
   @transform().times(pose.transform()).project(on_panel)
 }
 
+// Returns where a point of the photo would be in one that was taken square on, if anywhere.
+pub fn Camera.straighten<T: Elementary>(self, in_photo: Vec2<T>) -> Vec2<T>? {
+  (try @transform().inverse()).project(in_photo)
+}
+
 // Whether most triangles of these dots go round the other way in the photo than on their panels.
 // Each votes with its area on the panel, so three dots in a line have no say, and a typo no extra.
 pub fn is_mirrored(panels: [List<Sighting>]) -> Bool {

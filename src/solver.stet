@@ -110,10 +110,18 @@ fn Solution.equations(self, panel: Int, sightings: [Sighting], spread: F64) -> E
 // How a pose should change: by `alone` if the camera stays, less `per_camera` times its change.
 data PoseStep { alone: Vec4<F64>, per_camera: Mat4<F64> }
 
+type Unknowns = camera_and_poses | poses_only
+
 // Takes one damped step, or returns none if the equations are singular. Poses are tied to each
 // other only through the camera, so they're eliminated one at a time (the Schur complement), and
 // the work is linear in the number of panels.
-fn Solution.stepped(self, panels: [List<Sighting>], spread: F64, damping: F64) -> Solution? {
+fn Solution.stepped(
+  self,
+  panels: [List<Sighting>],
+  unknowns: Unknowns,
+  spread: F64,
+  damping: F64,
+) -> Solution? {
   brake = Mat4.identity<F64>() * damping
   var camera_matrix = brake, camera_pull = Vec4.zero<F64>(), pose_steps = List<PoseStep>()
   for panel, sightings in panels {
@@ -130,7 +138,11 @@ fn Solution.stepped(self, panels: [List<Sighting>], spread: F64, damping: F64) -
     pose_steps.push(step)
   }
 
-  camera_change = (try camera_matrix.inverse()).apply(camera_pull)
+  camera_change = match unknowns {
+    :camera_and_poses => (try camera_matrix.inverse()).apply(camera_pull)
+    :poses_only => Vec4.zero<F64>()
+  }
+
   var next = self
   next.camera.stretch += camera_change.x
   next.camera.shear += camera_change.y
@@ -146,16 +158,19 @@ fn Solution.stepped(self, panels: [List<Sighting>], spread: F64, damping: F64) -
   next
 }
 
-// Returns the best solution that it finds, so judge it by its misses. Both
-// ends of a sighting should be in units that make a panel about 1 in size, with the photo's origin
-// on the wall. A dot that misses by less than `noise` is never treated as a mistake.
-pub fn solve(panels: [List<Sighting>], noise: F64) -> Solution {
-  poses = panels.map(sightings => scene.rough_pose(sightings))
-  var best = Solution { camera: scene.square_on(), poses }, damping = 1e-3
+fn refined(
+  take start: Solution,
+  panels: [List<Sighting>],
+  unknowns: Unknowns,
+  noise: F64,
+) -> Solution {
+  var best = start, damping = 1e-3
   var misses = best.all_misses(panels)
   for _ in 0..max_steps {
-    spread = max(noise, 3.0 * median(misses))
-    if best.stepped(panels, spread, damping) is some(next) {
+    // A panel that's fitted alone can't widen its own spread, or it would look better than it did
+    // among the others.
+    spread = if unknowns == :poses_only { noise } else { max(noise, 3.0 * median(misses)) }
+    if best.stepped(panels, unknowns, spread, damping) is some(next) {
       next_misses = next.all_misses(panels)
       gain = cost(misses, spread) - cost(next_misses, spread)
       if gain >= 0.0 {
@@ -172,4 +187,24 @@ pub fn solve(panels: [List<Sighting>], noise: F64) -> Solution {
   }
 
   best
+}
+
+// Returns the best solution that it finds, so judge it by its misses. Both
+// ends of a sighting should be in units that make a panel about 1 in size, with the photo's origin
+// on the wall. A dot that misses by less than `noise` is never treated as a mistake.
+pub fn solve(panels: [List<Sighting>], noise: F64) -> Solution {
+  poses = panels.map(sightings => scene.rough_pose(sightings))
+  refined(Solution { camera: scene.square_on(), poses }, panels, :camera_and_poses, noise)
+}
+
+// Fits one more panel to a camera that's already known, and that its dots have no say in.
+pub fn solve_pose(camera: Camera<F64>, sightings: List<Sighting>, noise: F64) -> Pose<F64> {
+  // A dot on the horizon is left where it is, since this is only a place to start from.
+  straightened = sightings.map(dot => Sighting {
+    ..dot,
+    in_photo: camera.straighten(dot.in_photo) else dot.in_photo,
+  })
+
+  start = Solution { camera, poses: [scene.rough_pose(straightened)] }
+  refined(start, [sightings], :poses_only, noise).poses[0]
 }

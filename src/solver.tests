@@ -35,6 +35,15 @@ test "a wild dot keeps its whole miss, and hardly moves the fit" {
   expect (solution.misses(1, panels[1])[wild] - 2.0).abs() < 1e-5
 }
 
+test "a known camera gives back a pose, even one that's far away or has a wild dot" {
+  pose = Pose { tilt: each(0.1, 3.0), scale: 1.02, centre: vec2(each(1.0, -12.0, 400.0), 0.3) }
+  var sightings = sightings_of(pose)
+  sightings[2].in_photo.y += each(0.0, 2.0)
+  found = solve_pose(side_view, sightings, 1e-6)
+  expect (found.tilt - pose.tilt).abs() < 1e-6 and (found.scale - pose.scale).abs() < 1e-6
+  expect (found.centre - pose.centre).length() < 1e-5
+}
+
 test "the slopes agree with a finite difference" {
   pose = true_poses[1]
   dot = vec2(0.8, -0.5)

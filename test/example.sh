@@ -21,3 +21,17 @@ code=0
 "$PROGRAM" crop "$example/wall.json" dots.csv > /dev/null 2> report || code=$?
 test "$code" = 1
 test "$(grep '^poor fit' report | cut -d ' ' -f 3-5)" = "r1c1: dot 1"
+
+# With 1000 added to every x of one panel, only that one is named, and the seams between the others
+# move by about a quarter of a pixel. Its fit then overlaps r1c2's, so no rectangles are written.
+awk -F , -v OFS=, '$1 == "r2c2" { $3 += 1000 } 1' "$example/dots.csv" > dots.csv
+code=0
+"$PROGRAM" crop "$example/wall.json" dots.csv > /dev/null 2> report || code=$?
+test "$code" = 2
+test "$(grep '^poor fit' report | cut -d ' ' -f 3)" = "r2c2:"
+awk '/^r1c1|^r1c2|^r2c1/ { print $1, $3, $4 }' report > offsets
+diff - offsets <<END
+r1c1 0.00 -2.04
+r1c2 2.98 0.00
+r2c1 -0.02 1.82
+END

@@ -1,0 +1,163 @@
+// Rule 6 of NOTES.md, for panels whose dots are wrong together.
+import vectors { Vec2, vec2 }
+import ./dots { Dot }
+import ./photos { Hang, View, hung_true, photograph }
+import ./samples { sample_wall }
+
+const from_the_side = View { side: 25.0, above: -10.0, roll: 4.0 }
+
+type Mistake =
+  | moved_right
+  | moved_far_away
+  | from_a_smaller_copy
+  | from_another_photo
+  | stretched
+  | x_and_y_swapped
+  | y_upward
+  | numbered_from_the_right
+  | numbered_from_zero
+  | all_zero
+
+// Returns a photo's dots, as they'd be entered with the same mistake on each of the `wrong` panels.
+fn entered_with(mistake: Mistake, wrong: [Int], wall: Wall, view: View) -> List<PanelDots> {
+  var seen = photograph(wall, hung_true(wall), view)
+  other_photo = photograph(wall, hung_true(wall), View { ..view, side: view.side - 30.0 })
+  for panel in wrong {
+    right: List<Vec2<F64>> = seen[panel].map(dot => dot.at)
+    seen[panel] = List.filled_by(9, index => {
+      at = right[index]
+      Dot {
+        number: index + 1,
+        at: match mistake {
+          :moved_right => at + vec2(1000.0, 0.0)
+          :moved_far_away => at + vec2(-9e8, 3e8)
+          :from_a_smaller_copy => at / 2.0
+          :from_another_photo => other_photo[panel][index].at
+          :stretched => vec2(at.x + (at.x - right[4].x) * 0.1, at.y)
+          :x_and_y_swapped => vec2(at.y, at.x)
+          :y_upward => vec2(at.x, 4000.0 - at.y)
+          :numbered_from_the_right => right[index / 3 * 3 + 2 - index % 3]
+          :numbered_from_zero => right[(index + 1) % 9]
+          :all_zero => Vec2.zero()
+        },
+      }
+    })
+  }
+
+  seen
+}
+
+fn named(wall: Wall, fits: [PanelFit]) -> List<Int> {
+  List
+    .filled_by(fits.size, panel => panel)
+    .filter(panel => not faults.faults_of(fits[panel], wall.panel, 3.0).is_empty())
+}
+
+// The wrong panels are named, and the others are found to hang true, as they do.
+fn expect_only_blamed(wrong: [Int], wall: Wall, seen: [PanelDots]) {
+  fits = fit_panels(wall, seen)
+  expect named(wall, fits) == wrong
+  for panel, fit in fits {
+    if wrong.has(panel) { continue }
+    expect fit.offset.x.abs() <= 0.02 and fit.offset.y.abs() <= 0.02
+    expect fit.tilt_degrees.abs() < 1e-3 and (fit.scale - 1.0).abs() < 1e-5
+    expect fit.worst_miss < 1e-3
+  }
+}
+
+test "a panel whose dots are wrong together is named, and spoils no other" {
+  (rows, columns) = each((1, 3), (3, 1), (1, 4), (2, 2), (3, 3))
+  wall = sample_wall(rows, columns)
+  wrong = [each(0, wall.panel_count() / 2, wall.panel_count() - 1)]
+  expect_only_blamed(wrong, wall, entered_with(each(Mistake.all), wrong, wall, from_the_side))
+}
+
+test "the same goes when only the corner dots are entered, for it or for the others" {
+  wall = sample_wall(1, 3)
+  wrong = each(0..3)
+  is_wrong_one_short = each(true, false)
+  var seen = entered_with(each(Mistake.all), [wrong], wall, from_the_side)
+  for panel in 0..3 {
+    if (panel == wrong) == is_wrong_one_short {
+      seen[panel] = seen[panel].filter(dot => dot.number is 1 | 3 | 7 | 9)
+    }
+  }
+
+  expect_only_blamed([wrong], wall, seen)
+}
+
+type Count = Int where 2 <= it <= 4
+type Slant = Int where -40 <= it <= 40
+type Roll = Int where -180 <= it <= 180
+
+test "the same goes from wherever the photo was taken" (
+  rows: Count,
+  columns: Count,
+  which: u8,
+  mistake: Mistake,
+  side: Slant,
+  above: Slant,
+  roll: Roll,
+) {
+  wall = sample_wall(rows, columns)
+  wrong = [Int(which) % wall.panel_count()]
+  view = View { side: F64(side), above: F64(above), roll: F64(roll) }
+  expect_only_blamed(wrong, wall, entered_with(mistake, wrong, wall, view))
+}
+
+test "several panels with the same mistake are all named, and spoil no other" {
+  (side, wrong) = each((3, [0, 5][..]), (4, [12, 13, 14, 15][..]))
+  wall = sample_wall(side, side)
+  expect_only_blamed(wrong, wall, entered_with(each(Mistake.all), wrong, wall, from_the_side))
+}
+
+test "with reading noise, the other panels' fits are exactly as if the wrong one weren't there" {
+  (rows, columns) = each((1, 4), (2, 2))
+  wall = sample_wall(rows, columns)
+  [first, second] = [Mistake.all_zero, each(Mistake.all)].map(mistake => {
+    var seen = entered_with(mistake, [3], wall, from_the_side)
+    for edit panel in seen {
+      panel = panel.map(dot => Dot { ..dot, at: dot.at.map(F64.round) })
+    }
+
+    fit_panels(wall, seen)
+  }) else panic("there are two")
+
+  expect first[..3] == second[..3]
+}
+
+test "of two panels, one whose dots make no sense alone gets all the blame" {
+  wall = sample_wall(1, 2)
+  wrong = [each(0, 1)]
+  mistake = each(Mistake.numbered_from_zero, :all_zero)
+  expect_only_blamed(wrong, wall, entered_with(mistake, wrong, wall, from_the_side))
+}
+
+test "two panels that each make sense alone, but not together, are both named" {
+  wall = sample_wall(1, 2)
+  seen = entered_with(:stretched, [each(0, 1)], wall, from_the_side)
+  expect named(wall, fit_panels(wall, seen)) == [0, 1]
+}
+
+test "a panel with one mistyped dot is still a witness" {
+  wall = sample_wall(1, 3)
+  var seen = photograph(wall, hung_true(wall), from_the_side)
+  seen[1][4].at.x += 50.0
+  expect fit_panels(wall, seen) == fit.measure(wall, seen, [0, 1, 2])
+}
+
+test "a panel within the tolerance is still a witness" {
+  wall = sample_wall(2, 2)
+  var seen = photograph(wall, hung_true(wall), from_the_side)
+  for dot in [0, 4, 7] { seen[1][dot].at.y += 6.0 }
+  expect fit_panels(wall, seen, 3.0) == fit.measure(wall, seen, [0, 2, 3])
+  expect fit_panels(wall, seen, 10.0) == fit.measure(wall, seen, [0, 1, 2, 3])
+}
+
+test "a panel that really hangs badly is left out, and still measured" {
+  wall = sample_wall(2, 2)
+  hangs = [Hang {}, Hang { tilt: 2.5, scale: 1.03, x: 150.0, y: -80.0 }, Hang {}, Hang {}]
+  fit = fit_panels(wall, photograph(wall, hangs, from_the_side))[1]
+  expect (fit.tilt_degrees - 2.5).abs() < 1e-3 and (fit.scale - 1.03).abs() < 1e-5
+  expect (fit.offset.x - 150).abs() <= 0.02 and (fit.offset.y + 80).abs() <= 0.02
+}
