@@ -1,7 +1,7 @@
 // Rule 6 of NOTES.md, for panels whose dots are wrong together.
 import vectors { Vec2, vec2 }
 import ./dots { Dot }
-import ./photos { Hang, View, hung_true, photograph }
+import ./photos { Hang, View, hung_true, photograph, read_by_eye }
 import ./samples { sample_wall }
 
 const from_the_side = View { side: 25.0, above: -10.0, roll: 4.0 }
@@ -114,15 +114,8 @@ test "several panels with the same mistake are all named, and spoil no other" {
 test "with reading noise, the other panels' fits are exactly as if the wrong one weren't there" {
   (rows, columns) = each((1, 4), (2, 2))
   wall = sample_wall(rows, columns)
-  [first, second] = [Mistake.all_zero, each(Mistake.all)].map(mistake => {
-    var seen = entered_with(mistake, [3], wall, from_the_side)
-    for edit panel in seen {
-      panel = panel.map(dot => Dot { ..dot, at: dot.at.map(F64.round) })
-    }
-
-    fit_panels(wall, seen)
-  }) else panic("there are two")
-
+  first = fit_panels(wall, read_by_eye(entered_with(:all_zero, [3], wall, from_the_side)))
+  second = fit_panels(wall, read_by_eye(entered_with(each(Mistake.all), [3], wall, from_the_side)))
   expect first[..3] == second[..3]
 }
 

@@ -1,14 +1,17 @@
 import random
 import ./consensus { fit_panels }
 import ./dots { Dot }
-import ./photos { Hang, View, hung_true, photograph }
+import ./faults
+import ./photos { Hang, View, hung_true, photo_pixel, photograph, read_by_eye }
 import ./samples { sample_wall }
 
 const from_the_side = View { side: 25.0, above: -10.0, roll: 4.0 }
 
-fn offset_error(fit: PanelFit, hang: Hang) -> F64 {
-  vec2(F64(fit.offset.x) - hang.x, F64(fit.offset.y) - hang.y).length()
+fn error_in(fit: PanelFit, hang: Hang) -> Vec2<F64> {
+  vec2(F64(fit.offset.x) - hang.x, F64(fit.offset.y) - hang.y)
 }
+
+fn offset_error(fit: PanelFit, hang: Hang) -> F64 { error_in(fit, hang).length() }
 
 fn expect_fit(fit: PanelFit, hang: Hang) {
   expect (fit.tilt_degrees - hang.tilt).abs() < 1e-3
@@ -114,12 +117,8 @@ test "dots read to the nearest pixel leave the seams about as far out as the dot
   var errors = List<F64>()
   for side in [-25.0, 0.0, 6.5, 15.0] {
     for roll in -10..=10 {
-      var seen = photograph(wall, hung_true(wall), View { side, above: 7.0, roll: F64(roll) })
-      for edit panel in seen {
-        panel = panel.map(dot => Dot { ..dot, at: dot.at.map(F64.round) })
-      }
-
-      fits = fit_panels(wall, seen)
+      seen = photograph(wall, hung_true(wall), View { side, above: 7.0, roll: F64(roll) })
+      fits = fit_panels(wall, read_by_eye(seen))
       for panel, fit in fits {
         here = Hang { x: F64(fit.offset.x), y: F64(fit.offset.y) }
         if panel % 3 > 0 { errors.push(offset_error(fits[panel - 1], here)) }
@@ -130,6 +129,60 @@ test "dots read to the nearest pixel leave the seams about as far out as the dot
 
   expect (errors.sum(error => error * error) / F64(errors.size)).sqrt() < 0.6
   expect errors.all(error => error < 2.0)
+}
+
+// A single row or column has the least to hold the perspective steady. The limits are in photo
+// pixels, about a quarter above the worst that 300 photos of each wall gave.
+test "a single row or column of shifted panels is measured almost as well, and none is named" {
+  (rows, columns) = each((1, 2), (1, 3), (1, 4), (1, 8), (4, 1))
+  (entered, typical_limit, worst_limit) = each(("123456789", 0.7, 2.5), ("1379", 0.9, 3.0))
+  wall = sample_wall(rows, columns)
+  var errors = List<F64>(), rng = random.new(1)
+  for _ in 0..60 {
+    hangs = List.filled_by(wall.panel_count(), _ => Hang {
+      x: rng.float() * 8.0 - 4.0,
+      y: rng.float() * 8.0 - 4.0,
+    })
+
+    view = View {
+      side: rng.float() * 60.0 - 30.0,
+      above: rng.float() * 30.0 - 15.0,
+      roll: rng.float() * 20.0 - 10.0,
+    }
+
+    var seen = read_by_eye(photograph(wall, hangs, view))
+    for edit panel in seen {
+      panel = panel.filter(dot => entered.contains("{dot.number}"))
+    }
+
+    fits = fit_panels(wall, seen)
+    for panel, fit in fits {
+      expect faults.faults_of(fit, wall.panel, 3.0) == []
+      expect fit.tilt_degrees.abs() < 0.15
+      if panel == 0 { continue }
+      step = error_in(fit, hangs[panel]) - error_in(fits[panel - 1], hangs[panel - 1])
+      errors.push(step.length() / photo_pixel(wall))
+    }
+  }
+
+  expect (errors.sum(error => error * error) / F64(errors.size)).sqrt() < typical_limit
+  expect errors.all(error => error < worst_limit)
+}
+
+test "in a noisy single row, a mistyped dot is named and the seams stay as good" {
+  wall = sample_wall(1, 4)
+  (mistyped, dot) = (each(0..4), each(0..9))
+  var seen = read_by_eye(photograph(wall, hung_true(wall), from_the_side))
+  seen[mistyped][dot].at.y += each(-8.0, 900.0)
+  fits = fit_panels(wall, seen)
+  expect fits[mistyped].worst_dot == dot + 1
+  for panel, fit in fits {
+    expect faults.faults_of(fit, wall.panel, 3.0)
+      == if panel == mistyped { [:stray_dot] } else { [] }
+    if panel == 0 { continue }
+    step = error_in(fit, Hang {}) - error_in(fits[panel - 1], Hang {})
+    expect step.length() / photo_pixel(wall) < 2.5
+  }
 }
 
 test "dots that are all at one point have no fit" {

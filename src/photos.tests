@@ -16,9 +16,13 @@ fn turn(x: F64, y: F64, degrees: F64) -> (F64, F64) {
   (x * angle.cos() - y * angle.sin(), x * angle.sin() + y * angle.cos())
 }
 
-// The wall's longer side fills about 4,000 pixels of the photo.
+// How many panel pixels one pixel of the photo covers. The wall's longer side fills about 4,000.
+pub fn photo_pixel(wall: Wall) -> F64 {
+  max(1930.4 * F64(wall.columns), 1094.6 * F64(wall.rows)) / 4000.0
+}
+
 pub fn photograph(wall: Wall, hangs: [Hang], view: View) -> List<PanelDots> {
-  distance = 1.2 * max(1930.4 * F64(wall.columns), 1094.6 * F64(wall.rows))
+  distance = 4800.0 * photo_pixel(wall)
   List.filled_by(hangs.size, panel => List.filled_by(9, index => {
     hang = hangs[panel]
     (dx, dy) = turn(720.0 * F64(index % 3 - 1), 405.0 * F64(index / 3 - 1), hang.tilt)
@@ -30,4 +34,9 @@ pub fn photograph(wall: Wall, hangs: [Hang], view: View) -> List<PanelDots> {
     zoom = 4800.0 / (distance + away)
     Dot { number: index + 1, at: vec2(3000.0 + u * zoom, 2000.0 + v * zoom) }
   }))
+}
+
+// The dots as a person would read them, to the nearest pixel of the photo.
+pub fn read_by_eye(seen: [PanelDots]) -> List<PanelDots> {
+  seen.map(panel => panel.map(dot => Dot { ..dot, at: dot.at.map(F64.round) }))
 }
