@@ -4,6 +4,7 @@ import ./dots { Dot }
 import ./faults
 import ./photos { Hang, View, hung_true, photo_pixel, photograph, read_by_eye }
 import ./samples { sample_wall }
+import ./wall { Bezels, Resolution }
 
 const from_the_side = View { side: 25.0, above: -10.0, roll: 4.0 }
 
@@ -76,6 +77,25 @@ test "a mirrored photo gives the same fit, whichever dots were entered" {
   }
 
   for panel, fit in fit_panels(wall, seen) { expect_fit(fit, hangs[panel]) }
+}
+
+test "panels of any shape can be fitted, with any bezels" {
+  (width, height) = each((1080, 1920), (1366, 767), (3840, 600), (17, 19))
+  wall = Wall {
+    ..sample_wall(2, 3),
+    panel: Resolution { width, height },
+    picture_width_mm: 527.04,
+    bezel_mm: each(
+      Bezels { left: 0, right: 0, top: 0, bottom: 0 },
+      Bezels { left: 19, right: 7.5, top: 1.25, bottom: 31 },
+    ),
+  }
+
+  var hangs = hung_true(wall)
+  hangs[4] = Hang { tilt: -0.4, scale: 1.003, x: 0.5, y: -0.75 }
+  for panel, fit in fit_panels(wall, photograph(wall, hangs, from_the_side)) {
+    expect_fit(fit, hangs[panel])
+  }
 }
 
 test "the smallest walls can be fitted" {

@@ -1,4 +1,4 @@
-// Takes photos of a `sample_wall` with a pinhole camera, using none of the program's geometry.
+// Takes photos of a wall with a pinhole camera, using none of the program's geometry.
 import vectors { vec2 }
 import ./dots { Dot, PanelDots }
 import ./wall { Wall }
@@ -16,18 +16,37 @@ fn turn(x: F64, y: F64, degrees: F64) -> (F64, F64) {
   (x * angle.cos() - y * angle.sin(), x * angle.sin() + y * angle.cos())
 }
 
+// From one panel's centre to the next, across and down, in panel pixels.
+fn pitch(wall: Wall) -> (F64, F64) {
+  pixel_mm = F64(wall.picture_width_mm) / F64(wall.panel.width)
+  bezel = wall.bezel_mm
+  (
+    F64(wall.panel.width) + (F64(bezel.left) + F64(bezel.right)) / pixel_mm,
+    F64(wall.panel.height) + (F64(bezel.top) + F64(bezel.bottom)) / pixel_mm,
+  )
+}
+
+// The pattern's dots are on whole pixels, 1, 4 and 7 eighths of the way along a side.
+fn from_middle(side: Int, step: Int) -> F64 { F64(side * (1 + 3 * step) / 8) - F64(side) / 2.0 }
+
 // How many panel pixels one pixel of the photo covers. The wall's longer side fills about 4,000.
 pub fn photo_pixel(wall: Wall) -> F64 {
-  max(1930.4 * F64(wall.columns), 1094.6 * F64(wall.rows)) / 4000.0
+  (across, down) = pitch(wall)
+  max(across * F64(wall.columns), down * F64(wall.rows)) / 4000.0
 }
 
 pub fn photograph(wall: Wall, hangs: [Hang], view: View) -> List<PanelDots> {
   distance = 4800.0 * photo_pixel(wall)
+  (pitch_x, pitch_y) = pitch(wall)
   List.filled_by(hangs.size, panel => List.filled_by(9, index => {
     hang = hangs[panel]
-    (dx, dy) = turn(720.0 * F64(index % 3 - 1), 405.0 * F64(index / 3 - 1), hang.tilt)
-    x = 1930.4 * (F64(panel % wall.columns) - F64(wall.columns - 1) / 2.0) + hang.x
-    y = 1094.6 * (F64(panel / wall.columns) - F64(wall.rows - 1) / 2.0) + hang.y
+    (dx, dy) = turn(
+      from_middle(wall.panel.width, index % 3),
+      from_middle(wall.panel.height, index / 3),
+      hang.tilt,
+    )
+    x = pitch_x * (F64(panel % wall.columns) - F64(wall.columns - 1) / 2.0) + hang.x
+    y = pitch_y * (F64(panel / wall.columns) - F64(wall.rows - 1) / 2.0) + hang.y
     (across, depth) = turn(x + dx * hang.scale, 0.0, view.side)
     (down, away) = turn(y + dy * hang.scale, depth, view.above)
     (u, v) = turn(across, down, view.roll)
