@@ -88,14 +88,10 @@ fn place_crops(wall: Wall, grid: Grid, offsets: [Offset], scale: Scale) -> List<
 // Returns the smallest rectangle that holds all of them.
 fn bounds(rects: [Rect]) -> Rect {
   require rects.size > 0
-  claim every rect in rects {
-    result.x <= rect.x
-      and rect.x + rect.width <= result.x + result.width
-      and result.y <= rect.y
-      and rect.y + rect.height <= result.y + result.height
-  }
+  claim rules.is_outline(result, rects)
 
-  var left = rects[0].x, top = rects[0].y, right = left, bottom = top
+  var left = rects[0].x, top = rects[0].y
+  var right = left + rects[0].width, bottom = top + rects[0].height
   for rect in rects {
     left = min(left, rect.x)
     top = min(top, rect.y)
@@ -139,6 +135,7 @@ pub fn plan(wall: Wall, offsets: [Offset], scale: Scale) -> Layout {
     every crop in result.crops { rules.has_native_size(crop, wall, scale) }
   }
 
+  claim if succeeds { rules.is_centred(result.crops, wall.source) }
   claim if succeeds { rules.is_rounded_grid(result.grid, wall, scale) }
   claim if succeeds {
     every panel, crop in result.crops {
@@ -151,7 +148,8 @@ pub fn plan(wall: Wall, offsets: [Offset], scale: Scale) -> Layout {
 
   at_corner = grid_at(wall, scale)
   if at_corner.width == 0 or at_corner.height == 0 { fail NoLayout.empty_crops }
-  used = bounds(place_crops(wall, at_corner, offsets, scale))
+  unmoved = place_crops(wall, at_corner, offsets, scale)
+  used = bounds(unmoved)
   if not used.fits_in(wall.source) { fail NoLayout.too_large(used.width, used.height) }
 
   grid = Grid {
@@ -161,6 +159,13 @@ pub fn plan(wall: Wall, offsets: [Offset], scale: Scale) -> Layout {
   }
 
   crops = place_crops(wall, grid, offsets, scale)
+  proof moving_centres(
+    unmoved,
+    crops,
+    used,
+    Rect { ..used, x: used.x + grid.x, y: used.y + grid.y },
+    wall.source,
+  )
   refuse_overlaps(crops)
   Layout { scale, grid, crops }
 }
@@ -186,4 +191,21 @@ pub fn filling_scale(wall: Wall, offsets: [Offset]) -> Scale {
   }
 
   Ratio.units(low)
+}
+
+// Crops that are all moved alike take their outline with them.
+proof fn moving_centres(before: [Rect], after: [Rect], from: Rect, to: Rect, frame: Frame) {
+  require rules.is_outline(from, before), rules.has_even_margins(to, frame)
+  require to.width == from.width, to.height == from.height, after.size == before.size
+  require every panel, crop in after {
+    crop.x - before[panel].x == to.x - from.x
+      and crop.y - before[panel].y == to.y - from.y
+      and crop.width == before[panel].width
+      and crop.height == before[panel].height
+  }
+
+  claim rules.is_centred(after, frame)
+
+  prove every panel, crop in before { after[panel].x == crop.x + to.x - from.x }
+  prove rules.is_outline(to, after)
 }

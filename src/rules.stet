@@ -30,6 +30,32 @@ pub spec fn is_inside(crop: Rect, frame: Frame) -> Bool {
     and 0 <= crop.y < crop.y + crop.height <= frame.height
 }
 
+// Whether `box` holds every crop, and a crop touches each of its sides.
+pub spec fn is_outline(box: Rect, crops: [Rect]) -> Bool {
+  (every crop in crops {
+    box.x <= crop.x
+      and crop.x + crop.width <= box.x + box.width
+      and box.y <= crop.y
+      and crop.y + crop.height <= box.y + box.height
+  })
+    and (any crop in crops { crop.x == box.x })
+    and (any crop in crops { crop.y == box.y })
+    and (any crop in crops { crop.x + crop.width == box.x + box.width })
+    and (any crop in crops { crop.y + crop.height == box.y + box.height })
+}
+
+// Whether opposite margins are equal. An odd pixel goes to the right, or below.
+pub spec fn has_even_margins(box: Rect, frame: Frame) -> Bool {
+  right = frame.width - (box.x + box.width)
+  below = frame.height - (box.y + box.height)
+  box.x <= right <= box.x + 1 and box.y <= below <= box.y + 1
+}
+
+pub spec fn is_centred(crops: [Rect], frame: Frame) -> Bool {
+  opaque
+  any box: Rect { is_outline(box, crops) and has_even_margins(box, frame) }
+}
+
 pub spec fn has_native_size(crop: Rect, wall: Wall, scale: Scale) -> Bool {
   is_nearest(crop.width, wall.panel.width * scale.units, 1_000_000)
     and is_nearest(crop.height, wall.panel.height * scale.units, 1_000_000)
