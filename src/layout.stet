@@ -1,4 +1,6 @@
 // Turns the panels' fitted offsets into crop rectangles. All of it is exact integer arithmetic.
+part layout_proofs
+
 import ./rules
 import ./wall { Frame, Millimetres, Wall }
 
@@ -34,6 +36,7 @@ pub type NoLayout =
 fn to_source(numerator: Int, denominator: Int, scale: Scale) -> Int {
   require denominator >= 1
   claim rules.is_nearest(result, numerator * scale.units, denominator * 1_000_000)
+  claim result == rules.rounded(numerator * scale.units, denominator * 1_000_000)
 
   numerator.mul_div(scale.units, denominator * 1_000_000, :half_up)
     else panic("the ranges of the wall, the offsets and the scale keep a length within an Int")
@@ -45,6 +48,9 @@ fn hidden_pixels(wall: Wall, bezels: Millimetres, scale: Scale) -> Int {
 
 // Returns the grid with its first crop at the source's top left corner.
 fn grid_at(wall: Wall, scale: Scale) -> Grid {
+  claim result.width == rules.crop_width(wall, scale)
+  claim result.height == rules.crop_height(wall, scale)
+
   Grid {
     x: 0,
     y: 0,
@@ -111,9 +117,26 @@ fn Rect.overlaps(self, other: Rect) -> Bool {
     and other.y < @y + @height
 }
 
+// Returns the crops before they're centred, with the grid at the source's top left corner.
+fn uncentred_crops(wall: Wall, offsets: [Offset], scale: Scale) -> List<Rect> {
+  claim rules.are_placed(result, 0, 0, wall, offsets, scale)
+
+  place_crops(wall, grid_at(wall, scale), offsets, scale)
+}
+
 // Compares every pair, since a wrong fit can put a panel anywhere.
 fn refuse_overlaps(crops: [Rect]) {
   claim if succeeds { rules.no_pixel_shown_twice(crops) }
+  claim fails == fails :overlap(_, _)
+  claim if succeeds {
+    every second in 0..crops.size {
+      every first in 0..second { not crops[first].overlaps(crops[second]) }
+    }
+  }
+
+  claim if fails :overlap(first, second) {
+    0 <= first < second < crops.size and crops[first].overlaps(crops[second])
+  }
 
   for second, crop in crops {
     for first in 0..second {
@@ -145,11 +168,21 @@ pub fn plan(wall: Wall, offsets: [Offset], scale: Scale) -> Layout {
 
   claim if succeeds { rules.column_gaps_hide_bezels(result, wall, offsets) }
   claim if succeeds { rules.row_gaps_hide_bezels(result, wall, offsets) }
+  claim if succeeds {
+    rules.are_placed(result.crops, result.grid.x, result.grid.y, wall, offsets, scale)
+  }
+
+  // A wall is refused only if it has to be, and for a reason that's true.
+  claim fails == not rules.can_be_laid_out(wall, offsets, scale)
+  claim if fails :empty_crops { rules.has_empty_crops(wall, scale) }
+  claim if fails :too_large(_, _) { not rules.fits_source(wall, offsets, scale) }
+  claim if fails :overlap(first, second) { rules.collide(wall, offsets, scale, first, second) }
 
   at_corner = grid_at(wall, scale)
   if at_corner.width == 0 or at_corner.height == 0 { fail NoLayout.empty_crops }
-  unmoved = place_crops(wall, at_corner, offsets, scale)
+  unmoved = uncentred_crops(wall, offsets, scale)
   used = bounds(unmoved)
+  proof outline_decides_fit(unmoved, used, wall, offsets, scale)
   if not used.fits_in(wall.source) { fail NoLayout.too_large(used.width, used.height) }
 
   grid = Grid {
@@ -166,8 +199,11 @@ pub fn plan(wall: Wall, offsets: [Offset], scale: Scale) -> Layout {
     Rect { ..used, x: used.x + grid.x, y: used.y + grid.y },
     wall.source,
   )
+  prove rules.are_placed(crops, grid.x, grid.y, wall, offsets, scale)
   refuse_overlaps(crops)
-  Layout { scale, grid, crops }
+  layout = Layout { scale, grid, crops }
+  proof gaps_follow_edges(layout, wall, offsets)
+  layout
 }
 
 // Returns a scale at which the crops fit in the source, but wouldn't at the next one up, unless the
@@ -191,21 +227,4 @@ pub fn filling_scale(wall: Wall, offsets: [Offset]) -> Scale {
   }
 
   Ratio.units(low)
-}
-
-// Crops that are all moved alike take their outline with them.
-proof fn moving_centres(before: [Rect], after: [Rect], from: Rect, to: Rect, frame: Frame) {
-  require rules.is_outline(from, before), rules.has_even_margins(to, frame)
-  require to.width == from.width, to.height == from.height, after.size == before.size
-  require every panel, crop in after {
-    crop.x - before[panel].x == to.x - from.x
-      and crop.y - before[panel].y == to.y - from.y
-      and crop.width == before[panel].width
-      and crop.height == before[panel].height
-  }
-
-  claim rules.is_centred(after, frame)
-
-  prove every panel, crop in before { after[panel].x == crop.x + to.x - from.x }
-  prove rules.is_outline(to, after)
 }

@@ -11,6 +11,17 @@ pub spec fn is_nearest(pixels: Int, numerator: Int, denominator: Int) -> Bool {
   -denominator <= 2 * (pixels * denominator - numerator) <= denominator
 }
 
+// The nearest whole number to `numerator / denominator`, with a half rounded away from zero.
+pub spec fn rounded(numerator: Int, denominator: Int) -> Int {
+  opaque
+
+  require denominator >= 1
+  claim is_nearest(result, numerator, denominator)
+
+  size = (2 * numerator.abs() + denominator) / (2 * denominator)
+  if numerator < 0 { -size } else { size }
+}
+
 pub spec fn shows(crop: Rect, x: Int, y: Int) -> Bool {
   crop.x <= x < crop.x + crop.width and crop.y <= y < crop.y + crop.height
 }
@@ -123,4 +134,88 @@ pub spec fn row_gaps_hide_bezels(layout: Layout, wall: Wall, offsets: [Offset]) 
     gap = crops[below].y - (crops[above].y + crops[above].height)
     is_right_gap(gap, layout.grid.gap_y, offsets[above].y, offsets[below].y, layout.scale)
   }
+}
+
+// The rest says when a wall can be laid out at all. The rules above leave no choice of a crop's
+// size or of its place among the others, so that's just when those crops fit and stay apart.
+
+pub spec fn crop_width(wall: Wall, scale: Scale) -> Int {
+  rounded(wall.panel.width * scale.units, 1_000_000)
+}
+
+pub spec fn crop_height(wall: Wall, scale: Scale) -> Int {
+  rounded(wall.panel.height * scale.units, 1_000_000)
+}
+
+pub spec fn bezel_gap(bezels: Int, wall: Wall, scale: Scale) -> Int {
+  rounded(bezels * wall.panel.width * scale.units, wall.picture_width_mm.units * 1_000_000)
+}
+
+// A crop's left edge, from where the grid starts.
+pub spec fn left_edge(wall: Wall, panel: Int, offset: Offset, scale: Scale) -> Int {
+  gap = bezel_gap(wall.bezel_mm.right.units + wall.bezel_mm.left.units, wall, scale)
+  (panel % wall.columns) * (crop_width(wall, scale) + gap)
+    + rounded(offset.x.units * scale.units, 1_000_000_000)
+}
+
+pub spec fn top_edge(wall: Wall, panel: Int, offset: Offset, scale: Scale) -> Int {
+  gap = bezel_gap(wall.bezel_mm.bottom.units + wall.bezel_mm.top.units, wall, scale)
+  (panel / wall.columns) * (crop_height(wall, scale) + gap)
+    + rounded(offset.y.units * scale.units, 1_000_000_000)
+}
+
+// Whether the crops are exactly those, in a grid that starts at (x, y).
+pub spec fn are_placed(
+  crops: [Rect],
+  x: Int,
+  y: Int,
+  wall: Wall,
+  offsets: [Offset],
+  scale: Scale,
+) -> Bool {
+  crops.size == offsets.size and every panel, crop in crops {
+    crop.x == x + left_edge(wall, panel, offsets[panel], scale)
+      and crop.y == y + top_edge(wall, panel, offsets[panel], scale)
+      and crop.width == crop_width(wall, scale)
+      and crop.height == crop_height(wall, scale)
+  }
+}
+
+pub spec fn has_empty_crops(wall: Wall, scale: Scale) -> Bool {
+  crop_width(wall, scale) == 0 or crop_height(wall, scale) == 0
+}
+
+// Whether no two crops reach further, from one's near edge to the other's far edge, than the
+// source.
+pub spec fn fits_source(wall: Wall, offsets: [Offset], scale: Scale) -> Bool {
+  every first, a in offsets {
+    every second, b in offsets {
+      left_edge(wall, second, b, scale) + crop_width(wall, scale) - left_edge(wall, first, a, scale)
+          <= wall.source.width
+        and top_edge(wall, second, b, scale)
+            + crop_height(wall, scale)
+            - top_edge(wall, first, a, scale)
+          <= wall.source.height
+    }
+  }
+}
+
+// Whether two different panels' crops would share a pixel.
+pub spec fn collide(wall: Wall, offsets: [Offset], scale: Scale, first: Int, second: Int) -> Bool {
+  0 <= first < second < offsets.size
+    and (
+      left_edge(wall, first, offsets[first], scale)
+        - left_edge(wall, second, offsets[second], scale)
+    ).abs() < crop_width(wall, scale)
+    and (
+      top_edge(wall, first, offsets[first], scale) - top_edge(wall, second, offsets[second], scale)
+    ).abs() < crop_height(wall, scale)
+}
+
+pub spec fn can_be_laid_out(wall: Wall, offsets: [Offset], scale: Scale) -> Bool {
+  not has_empty_crops(wall, scale)
+    and fits_source(wall, offsets, scale)
+    and every second in 0..offsets.size {
+      every first in 0..second { not collide(wall, offsets, scale, first, second) }
+    }
 }
