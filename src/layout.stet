@@ -211,6 +211,12 @@ pub fn plan(wall: Wall, offsets: [Offset], scale: Scale) -> Layout {
 // refuses.
 pub fn filling_scale(wall: Wall, offsets: [Offset]) -> Scale {
   require offsets.size == wall.panel_count()
+  claim result.units == 1 or rules.fits_source(wall, offsets, result)
+  claim every next: Scale {
+    if next.units == result.units + 1 {
+      not rules.fits_source(wall, offsets, next) or rules.overfills_source(wall, next)
+    }
+  }
 
   // A binary search, in millionths. It stops at the scale that a wall with no bezels would have, so
   // that a perfect match gets 1, and not a little more that rounds to the same crops.
@@ -220,9 +226,20 @@ pub fn filling_scale(wall: Wall, offsets: [Offset]) -> Scale {
     wall.source.height * 1_000_000 / (wall.rows * wall.panel.height),
   )
   while low < high {
+    invariant 1 <= low <= 62_500_000_000 and high <= 62_500_000_000
+    invariant low == 1 or rules.fits_source(wall, offsets, Ratio.units(low))
+    invariant low <= high or (low == 1 and high == 0)
+    invariant every next: Scale {
+      if next.units == high + 1 {
+        not rules.fits_source(wall, offsets, next) or rules.overfills_source(wall, next)
+      }
+    }
+
     middle = (low + high + 1) / 2
     scale: Scale = Ratio.units(middle)
-    used = bounds(place_crops(wall, grid_at(wall, scale), offsets, scale))
+    crops = uncentred_crops(wall, offsets, scale)
+    used = bounds(crops)
+    proof outline_decides_fit(crops, used, wall, offsets, scale)
     if used.fits_in(wall.source) { low = middle } else { high = middle - 1 }
   }
 

@@ -200,6 +200,12 @@ pub spec fn fits_source(wall: Wall, offsets: [Offset], scale: Scale) -> Bool {
   }
 }
 
+// Whether the panels alone, with no bezels and no rounding, would need more than the whole source.
+pub spec fn overfills_source(wall: Wall, scale: Scale) -> Bool {
+  wall.columns * wall.panel.width * scale.units > wall.source.width * 1_000_000
+    or wall.rows * wall.panel.height * scale.units > wall.source.height * 1_000_000
+}
+
 // Whether two different panels' crops would share a pixel.
 pub spec fn collide(wall: Wall, offsets: [Offset], scale: Scale, first: Int, second: Int) -> Bool {
   0 <= first < second < offsets.size
