@@ -31,10 +31,16 @@ pub type NoLayout =
   | too_large(width: Int, height: Int)  // the source that the crops would need
   | overlap(first: Int, second: Int)    // two panels that would share source pixels
 
+// The most source pixels that a size, a gap or an offset can come to, given their ranges.
+const max_length = 200_000_000_000_000
+
 // Converts a length of `numerator / denominator` panel pixels to the nearest whole source pixels.
 // Sizes, gaps and offsets are all rounded here, and so in the same way.
 fn to_source(numerator: Int, denominator: Int, scale: Scale) -> Int {
   require denominator >= 1
+  proved require denominator <= 100_000_000 and numerator.abs() <= 2_000_000_000 * denominator
+  claim never panics
+  claim -max_length <= result <= max_length
   claim rules.is_nearest(result, numerator * scale.units, denominator * 1_000_000)
   claim result == rules.rounded(numerator * scale.units, denominator * 1_000_000)
 
@@ -43,11 +49,15 @@ fn to_source(numerator: Int, denominator: Int, scale: Scale) -> Int {
 }
 
 fn hidden_pixels(wall: Wall, bezels: Millimetres, scale: Scale) -> Int {
+  proved require 0 <= bezels <= 20_000
+
   to_source(bezels.units * wall.panel.width, wall.picture_width_mm.units, scale)
 }
 
 // Returns the grid with its first crop at the source's top left corner.
 fn grid_at(wall: Wall, scale: Scale) -> Grid {
+  claim never panics
+  claim result.x == 0 and result.y == 0 and has_bounded_lengths(result)
   claim result.width == rules.crop_width(wall, scale)
   claim result.height == rules.crop_height(wall, scale)
 
@@ -62,6 +72,13 @@ fn grid_at(wall: Wall, scale: Scale) -> Grid {
 }
 
 fn place_crops(wall: Wall, grid: Grid, offsets: [Offset], scale: Scale) -> List<Rect> {
+  proved require offsets.size <= 256 * wall.columns and has_bounded_lengths(grid)
+  proved require grid.x.abs() <= 1000 * max_length and grid.y.abs() <= 1000 * max_length
+  claim never panics
+  claim every crop in result {
+    (crop.x - grid.x).abs() <= 600 * max_length and (crop.y - grid.y).abs() <= 600 * max_length
+  }
+
   claim result.size == offsets.size
   claim every panel, crop in result {
     crop.width == grid.width
@@ -78,6 +95,9 @@ fn place_crops(wall: Wall, grid: Grid, offsets: [Offset], scale: Scale) -> List<
 
   var crops = List<Rect>()
   for panel, offset in offsets {
+    prove 0 <= panel / wall.columns <= 255 and 0 <= panel % wall.columns <= 255
+    prove 0 <= (panel / wall.columns) * (grid.height + grid.gap_y) <= 510 * max_length
+    prove 0 <= (panel % wall.columns) * (grid.width + grid.gap_x) <= 510 * max_length
     x = grid.x + wall.column_of(panel) * (grid.width + grid.gap_x)
     y = grid.y + wall.row_of(panel) * (grid.height + grid.gap_y)
     crops.push(Rect {
@@ -94,6 +114,8 @@ fn place_crops(wall: Wall, grid: Grid, offsets: [Offset], scale: Scale) -> List<
 // Returns the smallest rectangle that holds all of them.
 fn bounds(rects: [Rect]) -> Rect {
   require rects.size > 0
+  proved require every rect in rects { is_bounded(rect) }
+  claim never panics
   claim rules.is_outline(result, rects)
 
   var left = rects[0].x, top = rects[0].y
@@ -119,6 +141,12 @@ fn Rect.overlaps(self, other: Rect) -> Bool {
 
 // Returns the crops before they're centred, with the grid at the source's top left corner.
 fn uncentred_crops(wall: Wall, offsets: [Offset], scale: Scale) -> List<Rect> {
+  proved require offsets.size == wall.panel_count()
+  claim never panics
+  claim every crop in result {
+    is_bounded(crop) and crop.x.abs() <= 600 * max_length and crop.y.abs() <= 600 * max_length
+  }
+
   claim rules.are_placed(result, 0, 0, wall, offsets, scale)
 
   place_crops(wall, grid_at(wall, scale), offsets, scale)
@@ -126,6 +154,8 @@ fn uncentred_crops(wall: Wall, offsets: [Offset], scale: Scale) -> List<Rect> {
 
 // Compares every pair, since a wrong fit can put a panel anywhere.
 fn refuse_overlaps(crops: [Rect]) {
+  proved require every crop in crops { is_bounded(crop) }
+  claim never panics
   claim if succeeds { rules.no_pixel_shown_twice(crops) }
   claim fails == fails :overlap(_, _)
   claim if succeeds {
@@ -177,6 +207,7 @@ pub fn plan(wall: Wall, offsets: [Offset], scale: Scale) -> Layout {
   claim if fails :empty_crops { rules.has_empty_crops(wall, scale) }
   claim if fails :too_large(_, _) { not rules.fits_source(wall, offsets, scale) }
   claim if fails :overlap(first, second) { rules.collide(wall, offsets, scale, first, second) }
+  claim never panics
 
   at_corner = grid_at(wall, scale)
   if at_corner.width == 0 or at_corner.height == 0 { fail NoLayout.empty_crops }
@@ -211,6 +242,7 @@ pub fn plan(wall: Wall, offsets: [Offset], scale: Scale) -> Layout {
 // refuses.
 pub fn filling_scale(wall: Wall, offsets: [Offset]) -> Scale {
   require offsets.size == wall.panel_count()
+  claim never panics
   claim result.units == 1 or rules.fits_source(wall, offsets, result)
   claim every next: Scale {
     if next.units == result.units + 1 {
@@ -244,4 +276,35 @@ pub fn filling_scale(wall: Wall, offsets: [Offset]) -> Scale {
   }
 
   Ratio.units(low)
+}
+
+// An installer whose fitted panels overlap is told to use the even grid, so that must never
+// overlap.
+pub proof fn even_grid_stays_apart(
+  wall: Wall,
+  offsets: [Offset],
+  scale: Scale,
+  first: Int,
+  second: Int,
+) {
+  require every offset in offsets { offset == Offset {} }
+  claim not rules.collide(wall, offsets, scale, first, second)
+
+  if 0 <= first < second < offsets.size {
+    prove rules.rounded(0, 1_000_000_000) == 0
+    prove first % wall.columns != second % wall.columns
+      or first / wall.columns != second / wall.columns
+    steps_apart(
+      first % wall.columns,
+      second % wall.columns,
+      rules.crop_width(wall, scale),
+      rules.bezel_gap(wall.bezel_mm.right.units + wall.bezel_mm.left.units, wall, scale),
+    )
+    steps_apart(
+      first / wall.columns,
+      second / wall.columns,
+      rules.crop_height(wall, scale),
+      rules.bezel_gap(wall.bezel_mm.bottom.units + wall.bezel_mm.top.units, wall, scale),
+    )
+  }
 }

@@ -55,3 +55,22 @@ proof fn gaps_follow_edges(layout: Layout, wall: Wall, offsets: [Offset]) {
     (below - wall.columns) / wall.columns == below / wall.columns - 1
   }
 }
+
+proof fn steps_apart(a: Int, b: Int, size: Int, gap: Int) {
+  claim if a != b and size >= 0 and gap >= 0 { (a * (size + gap) - b * (size + gap)).abs() >= size }
+}
+
+// These two keep the layout's arithmetic far from overflowing.
+spec fn has_bounded_lengths(grid: Grid) -> Bool {
+  0 <= grid.width <= max_length
+    and 0 <= grid.height <= max_length
+    and 0 <= grid.gap_x <= max_length
+    and 0 <= grid.gap_y <= max_length
+}
+
+spec fn is_bounded(rect: Rect) -> Bool {
+  rect.x.abs() <= 2000 * max_length
+    and rect.y.abs() <= 2000 * max_length
+    and 0 <= rect.width <= max_length
+    and 0 <= rect.height <= max_length
+}
