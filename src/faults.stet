@@ -11,9 +11,20 @@ pub const default_tolerance = 3.0  // photo pixels
 
 pub type Fault = stray_dot | tilted | wrong_size | out_of_place
 
+// The limits as README.md gives them.
+pub spec fn is_poor(fit: PanelFit, panel: Resolution, tolerance: F64) -> Bool {
+  not (fit.worst_miss <= tolerance
+    and fit.tilt_degrees.abs() <= 1.0
+    and (fit.scale - 1.0).abs() <= 0.02
+    and F64(fit.offset.x).abs() <= 0.05 * F64(panel.width)
+    and F64(fit.offset.y).abs() <= 0.05 * F64(panel.height))
+}
+
 // `tolerance` is how far a dot may be from its fitted place, in photo pixels. Each test is written
 // so that a NaN fails it.
 pub fn faults_of(fit: PanelFit, panel: Resolution, tolerance: F64) -> List<Fault> {
+  claim result.is_empty() == not is_poor(fit, panel, tolerance)
+
   var faults = List<Fault>()
   if not (fit.worst_miss <= tolerance) { faults.push(:stray_dot) }
   if not (fit.tilt_degrees.abs() <= max_tilt_degrees) { faults.push(:tilted) }

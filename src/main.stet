@@ -34,6 +34,15 @@ CropOptions is cli.Cli {
   wall as "WALL", dots as "DOTS", tolerance as "--tolerance PX", out as "-o --out"
 }
 
+// The rectangles that are written are a layout that `plan` gave for that wall, so its claims apply.
+claim before report.crops_csv(listed_wall, listed) {
+  any layout.plan(planned_wall, _, _) returned planned {
+    planned_wall == listed_wall and planned == listed
+  }
+}
+
+claim before io.save_or_print(_, _) { layout.plan returned _ }
+
 // Exit codes.
 const success: u8 = 0
 const poor_fit: u8 = 1
@@ -91,6 +100,14 @@ fn write_crops(wall: Wall, offsets: [Offset], options: CropOptions) {
 
 // Returns the exit code.
 fn crop(options: CropOptions) -> u8 {
+  claim if succeeds {
+    write_crops returned _ and (result == success or result == poor_fit)
+  }
+
+  claim if succeeds and options.dots is not none {
+    any report.poor_fits(_, _, _) returned lines { lines.is_empty() == (result == success) }
+  }
+
   refuse_to_overwrite(options.wall, options.out)
   refuse_to_overwrite(options.dots, options.out)
   wall = read_wall(options.wall)

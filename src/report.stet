@@ -49,6 +49,8 @@ fn describe(fault: Fault, fit: PanelFit) -> Text {
 
 // Returns a line for each panel whose fit is poor.
 pub fn poor_fits(wall: Wall, fits: [PanelFit], tolerance: F64) -> List<Text> {
+  claim result.size == fits.count(fit => faults.is_poor(fit, wall.panel, tolerance))
+
   var lines = List<Text>()
   for panel, fit in fits {
     reasons = faults.faults_of(fit, wall.panel, tolerance).map(fault => describe(fault, fit))
