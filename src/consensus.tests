@@ -119,6 +119,17 @@ test "with reading noise, the other panels' fits are exactly as if the wrong one
   expect first[..3] == second[..3]
 }
 
+test "a panel whose dots are on the photo's horizon is still named" {
+  wall = sample_wall(2, 2)
+  var seen = photograph(wall, hung_true(wall), View { side: 30.0 })
+
+  // The wall's rows meet at x = 3000 + 4800 / tan(30 degrees).
+  horizon = 3000.0 + 4800.0 / (30.0).to_radians().tan()
+  for index in 0..9 { seen[3][index].at.x = horizon - 1e-3 * F64(1 + index % 3) }
+  expect_only_blamed([3], wall, seen)
+  expect fit_panels(wall, seen)[3].offset.x.abs() == 1_000_000_000
+}
+
 test "of two panels, one whose dots make no sense alone gets all the blame" {
   wall = sample_wall(1, 2)
   wrong = [each(0, 1)]

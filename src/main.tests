@@ -74,6 +74,14 @@ test "a scale that can't work is refused, and the last crops are kept" with scen
   })
 }
 
+test "crops that can't be saved are a failure, even if the fit is good" with scenarios {
+  with_tool(() => {
+    result = crop_from(photo_of(hung_true), "-o missing/crops.csv")
+    expect result.exit_code == 2 and result.stdout == ""
+    expect result.stderr.ends_with("no such file or folder\n")
+  })
+}
+
 test "the output can't replace an input" with scenarios {
   with_tool(() => {
     expect run_command("crop wall.json -o ./wall.json")
@@ -97,15 +105,19 @@ test "pattern writes a blank form, but never over one that's been filled in" wit
 
 const hung_true = [Hang {}; 4]
 
-fn photo_of(hangs: [Hang]) -> List<dots.PanelDots> {
-  photograph(sample_wall(2, 2), hangs, View { side: -20.0, above: 8.0, roll: 3.0 })
+fn photo_of(hangs: [Hang], columns: Int = 2) -> List<dots.PanelDots> {
+  photograph(sample_wall(hangs.size / columns, columns), hangs, View {
+    side: -20.0,
+    above: 8.0,
+    roll: 3.0,
+  })
 }
 
-fn crop_from(seen: [dots.PanelDots], options: Str = "") -> CommandResult {
+fn crop_from(seen: [dots.PanelDots], options: Str = "", columns: Int = 2) -> CommandResult {
   var form = "panel,dot,x,y\n"
   for panel, panel_dots in seen {
     for dot in panel_dots {
-      form.add("r{panel / 2 + 1}c{panel % 2 + 1},{dot.number},{dot.at.x},{dot.at.y}\n")
+      form.add("r{panel / columns + 1}c{panel % columns + 1},{dot.number},{dot.at.x},{dot.at.y}\n")
     }
   }
 
@@ -138,6 +150,61 @@ test "a crooked panel is measured, and its crop follows it" with scenarios {
         {summary}
         """,
     }
+  })
+}
+
+type Count = Int where 2 <= it <= 3
+type Nudge = Int where -9 <= it <= 9
+
+// The proofs stop at the layout. This follows one panel from the files to the printed rectangles,
+// with sums of its own.
+test "what's printed for any wall is the centred grid, with a shifted panel's crop moved" (
+  rows: Count,
+  columns: Count,
+  which: u8,
+  right: Nudge,
+  down: Nudge,
+) with scenarios {
+  shifted = Int(which) % (rows * columns)
+  hangs = List.filled_by(rows * columns, panel => {
+    if panel == shifted { Hang { x: F64(right) + 0.4, y: F64(down) - 0.4 } } else { Hang {} }
+  })
+
+  xs = List.filled_by(
+    hangs.size,
+    panel => 1930 * (panel % columns) + if panel == shifted { right } else { 0 },
+  )
+  ys = List.filled_by(
+    hangs.size,
+    panel => 1095 * (panel / columns) + if panel == shifted { down } else { 0 },
+  )
+  (across, downward) = (xs.sorted(), ys.sorted())
+  left = (7680 - 1920 - across[0] - across[xs.size - 1]) / 2
+  top = (4320 - 1080 - downward[0] - downward[ys.size - 1]) / 2
+  var expected = "panel,x,y,width,height\n"
+  for panel in 0..hangs.size {
+    name = "r{panel / columns + 1}c{panel % columns + 1}"
+    expected.add("{name},{left + xs[panel]},{top + ys[panel]},1920,1080\n")
+  }
+
+  with_tool(() => {
+    resized = sample_wall_json
+      .replace(`"rows": 2`, "\"rows\": {rows}")
+      .replace(`"columns": 2`, "\"columns\": {columns}")
+    write_file("wall.json", resized)
+    result = crop_from(photo_of(hangs, columns), columns: columns)
+    expect result.exit_code == 0 and result.stdout == expected
+  })
+}
+
+test "a panel that's been put absurdly far away is named, though there can be no crops"
+    with scenarios {
+  with_tool(() => {
+    var seen = photo_of(hung_true)
+    for index in 0..9 { seen[3][index].at.x += 9e8 }
+    result = crop_from(seen)
+    expect result.exit_code == 2 and result.stdout == ""
+    expect poor_lines(result).map(line => Text(line.first_bytes(15))) == ["poor fit: r2c2:"]
   })
 }
 

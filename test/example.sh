@@ -35,3 +35,12 @@ r1c1 0.00 -2.04
 r1c2 2.98 0.00
 r2c1 -0.02 1.82
 END
+
+# An input isn't overwritten under another name, either.
+cp "$example/dots.csv" dots.csv
+ln -s dots.csv link.csv
+code=0
+"$PROGRAM" crop "$example/wall.json" dots.csv -o link.csv 2> report || code=$?
+test "$code" = 2
+grep -q 'would overwrite an input' report
+cmp "$example/dots.csv" dots.csv
