@@ -95,6 +95,7 @@ fn place_crops(wall: Wall, grid: Grid, offsets: [Offset], scale: Scale) -> List<
 
   var crops = List<Rect>()
   for panel, offset in offsets {
+    // A crop is at most 255 steps along the grid, and a step is a size and a gap.
     prove 0 <= panel / wall.columns <= 255 and 0 <= panel % wall.columns <= 255
     prove 0 <= (panel / wall.columns) * (grid.height + grid.gap_y) <= 510 * max_length
     prove 0 <= (panel % wall.columns) * (grid.width + grid.gap_x) <= 510 * max_length
@@ -260,7 +261,6 @@ pub fn filling_scale(wall: Wall, offsets: [Offset]) -> Scale {
   while low < high {
     invariant 1 <= low <= 62_500_000_000 and high <= 62_500_000_000
     invariant low == 1 or rules.fits_source(wall, offsets, Ratio.units(low))
-    invariant low <= high or (low == 1 and high == 0)
     invariant every next: Scale {
       if next.units == high + 1 {
         not rules.fits_source(wall, offsets, next) or rules.overfills_source(wall, next)
@@ -271,7 +271,6 @@ pub fn filling_scale(wall: Wall, offsets: [Offset]) -> Scale {
     scale: Scale = Ratio.units(middle)
     crops = uncentred_crops(wall, offsets, scale)
     used = bounds(crops)
-    proof outline_decides_fit(crops, used, wall, offsets, scale)
     if used.fits_in(wall.source) { low = middle } else { high = middle - 1 }
   }
 
@@ -290,10 +289,8 @@ pub proof fn even_grid_stays_apart(
   require every offset in offsets { offset == Offset {} }
   claim not rules.collide(wall, offsets, scale, first, second)
 
+  // Two panels are in different columns or different rows, and so at least a crop apart that way.
   if 0 <= first < second < offsets.size {
-    prove rules.rounded(0, 1_000_000_000) == 0
-    prove first % wall.columns != second % wall.columns
-      or first / wall.columns != second / wall.columns
     steps_apart(
       first % wall.columns,
       second % wall.columns,

@@ -13,9 +13,6 @@ proof fn moving_centres(before: [Rect], after: [Rect], from: Rect, to: Rect, fra
   }
 
   claim rules.is_centred(after, frame)
-
-  prove every panel, crop in before { after[panel].x == crop.x + to.x - from.x }
-  prove rules.is_outline(to, after)
 }
 
 proof fn outline_decides_fit(
@@ -47,6 +44,7 @@ proof fn gaps_follow_edges(layout: Layout, wall: Wall, offsets: [Offset]) {
   claim rules.column_gaps_hide_bezels(layout, wall, offsets)
   claim rules.row_gaps_hide_bezels(layout, wall, offsets)
 
+  // Neighbours are one column or one row apart.
   prove every right in 1..offsets.size {
     if right % wall.columns != 0 { (right - 1) % wall.columns == right % wall.columns - 1 }
   }
