@@ -119,6 +119,39 @@ test "with reading noise, the other panels' fits are exactly as if the wrong one
   expect first[..3] == second[..3]
 }
 
+fn all_but(wrong: Int, wall: Wall) -> List<Int> {
+  List.filled_by(wall.panel_count(), panel => panel).filter(panel => panel != wrong)
+}
+
+test "a sound panel that was left out along with the wrong one is brought back" {
+  wall = sample_wall(3, 3)
+  seen = read_by_eye(entered_with(each(Mistake.all), [8], wall, from_the_side))
+  expect fit_panels(wall, seen) == fit.measure(wall, seen, all_but(8, wall))
+}
+
+test "a mistake near the tolerance is either overlooked, or named and left out" {
+  (rows, columns) = each((1, 3), (3, 3))
+  wall = sample_wall(rows, columns)
+  stretch = 0.002 * F64(each(1..=20))
+  var seen = photograph(wall, hung_true(wall), from_the_side)
+  seen[0] = seen[0].map(dot => Dot { ..dot, at: dot.at.times(vec2(1.0 + stretch, 1.0)) })
+  for edit panel in seen { panel = panel.filter(dot => dot.number is 1 | 3 | 7 | 9) }
+  fits = fit_panels(wall, seen)
+  if named(wall, fits) == [] {
+    expect stretch < 0.025
+  } else {
+    expect named(wall, fits) == [0] and fits == fit.measure(wall, seen, all_but(0, wall))
+  }
+}
+
+test "if no panels agree, half of them are still witnesses" {
+  wall = sample_wall(2, 2)
+  seen = read_by_eye(photograph(wall, hung_true(wall), from_the_side))
+  fits = fit_panels(wall, seen, 0.001)
+  pairs = [[0, 1], [0, 2], [0, 3], [1, 2], [1, 3], [2, 3]]
+  expect pairs.any(pair => fits == fit.measure(wall, seen, pair))
+}
+
 test "a panel whose dots are on the photo's horizon is still named" {
   wall = sample_wall(2, 2)
   var seen = photograph(wall, hung_true(wall), View { side: 30.0 })
@@ -143,11 +176,15 @@ test "two panels that each make sense alone, but not together, are both named" {
   expect named(wall, fit_panels(wall, seen)) == [0, 1]
 }
 
-test "a panel with one mistyped dot is still a witness" {
+test "a panel with one mistyped dot is still a witness, if it has a dot to spare" {
   wall = sample_wall(1, 3)
   var seen = photograph(wall, hung_true(wall), from_the_side)
   seen[1][4].at.x += 50.0
   expect fit_panels(wall, seen) == fit.measure(wall, seen, [0, 1, 2])
+  seen[1] = seen[1].filter(dot => dot.number is 1 | 3 | 5 | 7 | 9)
+  expect fit_panels(wall, seen) == fit.measure(wall, seen, [0, 1, 2])
+  seen[1] = seen[1].filter(dot => dot.number != 9)
+  expect fit_panels(wall, seen) == fit.measure(wall, seen, [0, 2])
 }
 
 test "a panel within the tolerance is still a witness" {
