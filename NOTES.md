@@ -13,6 +13,10 @@
    rounded gaps, plus its fitted offset. The eye sees a step at a seam, but not a slow drift.
 3. **Can the panels differ?** Decided: a wall is one model of panel, with square pixels, so there is
    one resolution and one set of four bezel widths. The photo finds seams that are wider than that.
+4. **Should a panel with a poor fit still get the rectangle that its fit gives?** It doesn't spoil the
+   others' fit, but its rectangle counts when the scale is chosen and the wall is centred, and if it
+   overlaps a neighbour's, nothing is written. It could get its place in the even grid instead.
+   Decided: it follows its fit, since the panel may really hang there.
 
 ## Rules that must always hold
 1. No source pixel is shown on two panels.
@@ -30,7 +34,8 @@
 - A poor panel has no say in the perspective or the median, unless its only fault is one stray dot
   of five or more. So `--tolerance` can change the fit. At most half of the panels are left out.
 - Halves round away from zero. Offsets are kept to a thousandth of a panel pixel before rounding.
-- A panel with a poor fit still gets the rectangle that its fit gives.
+- A panel with a poor fit still gets the rectangle that its fit gives. An offset is cut off at a
+  billion pixels.
 - If fitted panels would share pixels, the wall is refused, and no rectangle is nudged to make room.
   With no bezels at all, a photo's noise alone can cause that, so use the even grid.
 - The photo may be turned or mirrored, so y may be measured up or down.
