@@ -13,9 +13,9 @@
    rounded gaps, plus its fitted offset. The eye sees a step at a seam, but not a slow drift.
 3. **Can the panels differ?** Decided: a wall is one model of panel, with square pixels, so there is
    one resolution and one set of four bezel widths. The photo finds seams that are wider than that.
-4. **Should a panel with a poor fit still get the rectangle that its fit gives?** It doesn't spoil the
-   others' fit, but its rectangle counts when the scale is chosen and the wall is centred, and if it
-   overlaps a neighbour's, nothing is written. It could get its place in the even grid instead.
+4. **Should a panel with a poor fit still get the rectangle that its fit gives?** It doesn't spoil
+   the others' fit, but its rectangle counts when the scale is chosen and the wall is centred, and
+   if it overlaps a neighbour's, nothing is written. It could get its place in the even grid.
    Decided: it follows its fit, since the panel may really hang there.
 
 ## Rules that must always hold
