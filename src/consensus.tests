@@ -111,6 +111,16 @@ test "several panels with the same mistake are all named, and spoil no other" {
   expect_only_blamed(wrong, wall, entered_with(each(Mistake.all), wrong, wall, from_the_side))
 }
 
+test "panels that were read from a second photo are named, and spoil no other" {
+  (rows, columns, first_wrong) = each((1, 6, 4), (2, 3, 2), (3, 3, 2), (6, 6, 4), (10, 10, 7))
+  wall = sample_wall(rows, columns)
+  wrong = List
+    .filled_by(wall.panel_count(), panel => panel)
+    .filter(panel => wall.column_of(panel) >= first_wrong)
+  view = View { side: each(10.0, 20.0), above: 5.0, roll: 1.0 }
+  expect_only_blamed(wrong, wall, entered_with(:from_another_photo, wrong, wall, view))
+}
+
 test "with reading noise, the other panels' fits are exactly as if the wrong one weren't there" {
   (rows, columns) = each((1, 4), (2, 2))
   wall = sample_wall(rows, columns)
