@@ -1,4 +1,5 @@
 // Rule 6 of NOTES.md, for panels whose dots are wrong together.
+import random
 import vectors { Vec2, vec2 }
 import ./dots { Dot }
 import ./photos { Hang, View, hung_true, photograph, read_by_eye }
@@ -119,6 +120,49 @@ test "panels that were read from a second photo are named, and spoil no other" {
     .filter(panel => wall.column_of(panel) >= first_wrong)
   view = View { side: each(10.0, 20.0), above: 5.0, roll: 1.0 }
   expect_only_blamed(wrong, wall, entered_with(:from_another_photo, wrong, wall, view))
+}
+
+type Rows = Int where 1 <= it <= 5
+type Columns = Int where 3 <= it <= 7
+type Spread = by_rows | by_columns | scattered
+
+// Returns `count` panels in order: the first in rows, the first in columns, or any.
+fn some_panels(wall: Wall, count: Int, spread: Spread, edit rng: random.Rng) -> List<Int> {
+  var panels = List.filled_by(wall.panel_count(), panel => panel)
+  match spread {
+    :by_rows => {}
+    :by_columns => panels.sort_by(panel => wall.column_of(panel))
+    :scattered => rng.shuffle(edit panels)
+  }
+
+  panels[..count].sorted()
+}
+
+test "whichever minority of a wall is plainly wrong, just those are named, and spoil no other" (
+  rows: Rows,
+  columns: Columns,
+  spread: Spread,
+  side: Slant,
+  above: Slant,
+  seed: u32,
+) {
+  wall = sample_wall(rows, columns)
+  var rng = random.new(seed)
+  wrong = some_panels(wall, rng.between(1, (wall.panel_count() - 1) / 2), spread, edit rng)
+
+  // Panels from a second photo are the hardest, since they agree with each other.
+  view = View { side: F64(side), above: F64(above), roll: rng.float() * 360.0 }
+  any_mistake = Mistake.all[rng.below(Mistake.all.size)]
+  for mistake in [Mistake.from_another_photo, any_mistake] {
+    seen = entered_with(mistake, wrong, wall, view)
+
+    // A mistake can leave a panel about where it was, and then it may rightly go unnamed.
+    sound = List.filled_by(wall.panel_count(), panel => panel).filter(panel => not wrong.has(panel))
+    truth = fit.measure(wall, seen, sound)
+    if wrong.all(panel => faults.severity(truth[panel], wall.panel, 3.0) > 2.0) {
+      expect_only_blamed(wrong, wall, seen)
+    }
+  }
 }
 
 test "with reading noise, the other panels' fits are exactly as if the wrong one weren't there" {
