@@ -3,6 +3,11 @@
 // The solver discounts a stray dot, but not a panel whose dots are wrong together. It bends the
 // camera to suit those, and then every panel looks poor. So panels are left out until the rest
 // agree. If they all agree from the start, the wall is fitted only once.
+//
+// Many wrong panels, such as those read from a second photo, can bend it so far that the sound ones
+// are left out. So if much of the wall still looks poor, witnesses are also gathered the other way,
+// starting from a pair, and the fit that clears more panels wins.
+import random
 import ./dots { PanelDots }
 import ./faults
 import ./fit { PanelFit }
@@ -13,6 +18,9 @@ const few_witnesses = 8
 
 // A larger wall loses up to one panel in this many at a time, so it takes only a few rounds.
 const panels_per_suspect = 8
+
+// Even if nearly half of a wall is wrong, one pair in four is sound, so this many hardly ever miss.
+const pairs_to_try = 32
 
 // A fit of the whole wall to some of its panels. A panel whose doubt is over 1 is no witness.
 data Trial { witnesses: List<Int>, fits: List<PanelFit>, doubts: List<F64> }
@@ -36,11 +44,13 @@ fn Evidence.trial_without(self, trial: Trial, suspects: [Int]) -> Trial? {
   @trial(trial.witnesses.filter(panel => not left_out.has(panel))) catch _ { return none }
 }
 
-fn Trial.worst_doubt(self) -> F64 {
+fn Trial.worst_doubt_of(self, panels: [Int]) -> F64 {
   var worst = 0.0
-  for panel in @witnesses { worst = max(worst, @doubts[panel]) }
+  for panel in panels { worst = max(worst, @doubts[panel]) }
   worst
 }
+
+fn Trial.worst_doubt(self) -> F64 { @worst_doubt_of(@witnesses) }
 
 fn Trial.is_agreed(self) -> Bool { @worst_doubt() <= 1.0 }
 
@@ -62,6 +72,66 @@ fn Evidence.narrowed(self, trial: Trial, most: Int) -> Trial? {
   @trial_without(trial, suspects.first_items(min(most, @seen.size.ceil_div(panels_per_suspect))))
 }
 
+fn panel_numbers(count: Int) -> List<Int> { List.filled_by(count, panel => panel) }
+
+// Starts from the whole wall, and leaves out up to half of it.
+fn Evidence.whittled(self) -> Trial {
+  half = @seen.size.ceil_div(2)
+  var trial = @trial(panel_numbers(@seen.size))
+  while not trial.is_agreed() and trial.witnesses.size > half {
+    trial = @narrowed(trial, trial.witnesses.size - half) else break
+  }
+
+  trial
+}
+
+// Returns just over half of the panels: those that are least in doubt.
+fn Trial.best_majority(self) -> List<Int> {
+  ranked = panel_numbers(@doubts.size).sorted_by(panel => @doubts[panel])
+  ranked[..ranked.size / 2 + 1].sorted()
+}
+
+// How well a fit to just this pair explains a majority of the wall. Less is better.
+fn Evidence.doubt_from(self, pair: List<Int>) -> F64 {
+  trial = @trial(pair) catch _ { return F64.infinity() }
+  trial.worst_doubt_of(trial.best_majority())
+}
+
+// Starts from the best of some random pairs, and returns a majority that agrees, if it finds one.
+fn Evidence.gathered(self) -> Trial? {
+  everyone = panel_numbers(@seen.size)
+  var rng = random.new(1)  // The seed is fixed, so that the same dots always give the same fit.
+  pairs = List.filled_by(pairs_to_try, _ => rng.sample(everyone, 2).sorted())
+  start = pairs.min_by(pair => @doubt_from(pair)) else panic("there are pairs to try")
+  var trial = @trial(@trial(start).best_majority()) catch _ { return none }
+
+  // A pair gives only a rough camera, so its majority may have a wrong panel that a refit drops.
+  while not trial.is_agreed() {
+    next = @trial(trial.best_majority()) catch _ { return none }
+    if not (next.worst_doubt() < trial.worst_doubt()) { return none }
+    trial = next
+  }
+
+  trial
+}
+
+// A panel may have been left out only because a wrong one made it look poor.
+fn Evidence.with_cleared(self, take trial: Trial) -> Trial {
+  kept = Set.of(trial.witnesses)
+  cleared = panel_numbers(@seen.size).filter(panel => kept.has(panel) or trial.doubts[panel] <= 1.0)
+  if cleared.size == kept.size { trial } else { @trial(cleared) }
+}
+
+fn Trial.sound_count(self) -> Int { @doubts.count(doubt => doubt <= 1.0) }
+
+// A wrong camera can suit about half of a wall, but hardly more than three quarters of it.
+fn Trial.is_convincing(self) -> Bool { 4 * @sound_count() > 3 * @doubts.size }
+
+fn Trial.beats(self, other: Trial) -> Bool {
+  if @sound_count() == other.sound_count() { return @worst_doubt() < other.worst_doubt() }
+  @sound_count() > other.sound_count()
+}
+
 // Returns a fit for each panel, given the dots of each. `tolerance` is how far a dot may be from
 // its fitted place, in photo pixels.
 pub fn fit_panels(
@@ -72,15 +142,8 @@ pub fn fit_panels(
   require seen.size == wall.panel_count()
 
   evidence = Evidence { wall, seen, tolerance }
-  everyone = List.filled_by(seen.size, panel => panel)
-  half = seen.size.ceil_div(2)
-  var trial = evidence.trial(everyone)
-  while not trial.is_agreed() and trial.witnesses.size > half {
-    trial = evidence.narrowed(trial, trial.witnesses.size - half) else break
-  }
-
-  // A panel may have been left out only because a wrong one made it look poor.
-  kept = Set.of(trial.witnesses)
-  cleared = everyone.filter(panel => kept.has(panel) or trial.doubts[panel] <= 1.0)
-  if cleared.size == kept.size { trial.fits } else { fit.measure(wall, seen, cleared) }
+  first = evidence.with_cleared(evidence.whittled())
+  if first.is_convincing() { return first.fits }
+  second = evidence.with_cleared(evidence.gathered() else return first.fits)
+  if second.beats(first) { second.fits } else { first.fits }
 }
