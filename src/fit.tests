@@ -120,6 +120,15 @@ test "a mistyped dot is picked out, and spoils no panel's offset" (which: u8, do
   }
 }
 
+test "a mistyped corner dot is picked out on a wall of one panel" {
+  wall = sample_wall(1, 1)
+  var seen =
+    read_by_eye(photograph(wall, hung_true(wall), View { side: each(-40.0, 40.0), above: 20.0 }))
+  dot = each(1, 3, 7, 9)
+  seen[0][dot - 1].at.x += each(-100.0, -18.0, 18.0, 100.0)
+  expect fit_panels(wall, seen)[0].worst_dot == dot
+}
+
 test "a panel whose dots are nonsense doesn't spoil the others" (seed: u32) {
   wall = sample_wall(3, 3)
   var seen = photograph(wall, hung_true(wall), from_the_side), rng = random.new(seed)
