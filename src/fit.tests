@@ -1,3 +1,4 @@
+import math { tau }
 import random
 import ./consensus { fit_panels }
 import ./dots { Dot }
@@ -127,6 +128,29 @@ test "a mistyped corner dot is picked out on a wall of one panel" {
   dot = each(1, 3, 7, 9)
   seen[0][dot - 1].at.x += each(-100.0, -18.0, 18.0, 100.0)
   expect fit_panels(wall, seen)[0].worst_dot == dot
+}
+
+test "of nine dots, any one that's mistyped is picked out, on any wall and from any side" (
+  side: Slant,
+  above: Slant,
+  roll: Roll,
+  seed: u32,
+) {
+  var rng = random.new(seed)
+  view = View { side: F64(side), above: F64(above), roll: F64(roll) }
+  for (rows, columns) in [(1, 1), (1, 2), (2, 1), (2, 2)] {
+    wall = sample_wall(rows, columns)
+    for dot in 1..=9 {
+      var seen = read_by_eye(photograph(wall, hung_true(wall), view))
+      mistyped = rng.below(seen.size)
+
+      // From 10 to 10,000 pixels, in any direction.
+      slip = (10.0).pow(1.0 + 3.0 * rng.float())
+      seen[mistyped][dot - 1].at += space.direction(rng.float() * tau) * slip
+      fit = fit_panels(wall, seen)[mistyped]
+      expect fit.worst_dot == dot and (fit.worst_miss - slip).abs() < faults.default_tolerance
+    }
+  }
 }
 
 test "a panel whose dots are nonsense doesn't spoil the others" (seed: u32) {
