@@ -189,12 +189,31 @@ fn refined(
   best
 }
 
+fn solve_from_scratch(panels: [List<Sighting>], noise: F64) -> Solution {
+  poses = panels.map(sightings => scene.rough_pose(sightings))
+  refined(Solution { camera: scene.square_on(), poses }, panels, :camera_and_poses, noise)
+}
+
+// With no other panel to hold it steady, the camera can bend to suit a mistyped corner, and settle
+// there. So the fit is started without each dot in turn, and one of those starts is clean.
+fn solve_lone_panel(sightings: List<Sighting>, noise: F64) -> Solution {
+  alone = [sightings]
+  solutions = List.filled_by(sightings.size, skipped => {
+    start = solve_from_scratch([sightings[..skipped] + sightings[skipped + 1..]], noise)
+    refined(start, alone, :camera_and_poses, noise)
+  })
+
+  solutions.min_by(solution => cost(solution.misses(0, sightings), noise))
+    else panic("the panel has dots")
+}
+
 // Returns the best solution that it finds, so judge it by its misses. Both
 // ends of a sighting should be in units that make a panel about 1 in size, with the photo's origin
 // on the wall. A dot that misses by less than `noise` is never treated as a mistake.
 pub fn solve(panels: [List<Sighting>], noise: F64) -> Solution {
-  poses = panels.map(sightings => scene.rough_pose(sightings))
-  refined(Solution { camera: scene.square_on(), poses }, panels, :camera_and_poses, noise)
+  // Any four dots of a lone panel fit exactly, so it takes six to tell which one is wrong.
+  if panels is [only] and only.size >= 6 { return solve_lone_panel(only, noise) }
+  solve_from_scratch(panels, noise)
 }
 
 // Fits one more panel to a camera that's already known, and that its dots have no say in.
