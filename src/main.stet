@@ -100,12 +100,10 @@ fn write_crops(wall: Wall, offsets: [Offset], options: CropOptions) {
 
 // Returns the exit code.
 fn crop(options: CropOptions) -> u8 {
-  claim if succeeds {
-    write_crops returned _ and (result == success or result == poor_fit)
-  }
-
+  claim if succeeds { write_crops returned _ and (result == 0 or result == 1) }
+  claim if succeeds and options.dots is none { result == 0 }
   claim if succeeds and options.dots is not none {
-    any report.poor_fits(_, _, _) returned lines { lines.is_empty() == (result == success) }
+    any report.poor_fits(_, _, _) returned lines { lines.is_empty() == (result == 0) }
   }
 
   refuse_to_overwrite(options.wall, options.out)
