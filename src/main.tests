@@ -197,13 +197,13 @@ test "what's printed for any wall is the centred grid, with a shifted panel's cr
   })
 }
 
-test "a panel that's been put absurdly far away is named, though there can be no crops"
+test "a panel that's been put absurdly far away is named, and the crops are still right"
     with scenarios {
   with_tool(() => {
     var seen = photo_of(hung_true)
     for index in 0..9 { seen[3][index].at.x += 9e8 }
     result = crop_from(seen)
-    expect result.exit_code == 2 and result.stdout == ""
+    expect result.exit_code == 1 and result.stdout == even_crops
     expect poor_lines(result).map(line => Text(line.first_bytes(15))) == ["poor fit: r2c2:"]
   })
 }

@@ -23,11 +23,11 @@ test "$code" = 1
 test "$(grep '^poor fit' report | cut -d ' ' -f 3-5)" = "r1c1: dot 1"
 
 # With 1000 added to every x of one panel, only that one is named, and the seams between the others
-# move by about a quarter of a pixel. Its fit then overlaps r1c2's, so no rectangles are written.
+# move by about a quarter of a pixel. Its rectangle is put in line with theirs.
 awk -F , -v OFS=, '$1 == "r2c2" { $3 += 1000 } 1' "$example/dots.csv" > dots.csv
 code=0
-"$PROGRAM" crop "$example/wall.json" dots.csv > /dev/null 2> report || code=$?
-test "$code" = 2
+"$PROGRAM" crop "$example/wall.json" dots.csv > moved.csv 2> report || code=$?
+test "$code" = 1
 test "$(grep '^poor fit' report | cut -d ' ' -f 3)" = "r2c2:"
 awk '/^r1c1|^r1c2|^r2c1/ { print $1, $3, $4 }' report > offsets
 diff - offsets <<END
@@ -35,6 +35,24 @@ r1c1 0.00 -2.04
 r1c2 2.98 0.00
 r2c1 -0.02 1.82
 END
+diff - moved.csv <<END
+panel,x,y,width,height
+r1c1,3,0,1912,1075
+r1c2,1924,2,1912,1075
+r2c1,3,1085,1912,1075
+r2c2,1924,1085,1912,1075
+END
+
+# With 1000 taken off every x of r2c1, the other three stay within 3 pixels of their usual size and
+# place.
+awk -F , -v OFS=, '$1 == "r2c1" { $3 -= 1000 } 1' "$example/dots.csv" > dots.csv
+code=0
+"$PROGRAM" crop "$example/wall.json" dots.csv > moved.csv 2> report || code=$?
+test "$code" = 1
+test "$(grep '^poor fit' report | cut -d ' ' -f 3)" = "r2c1:"
+paste -d , crops.csv moved.csv | awk -F , 'NR > 1 && $1 != "r2c1" {
+  for (field = 2; field <= 5; field++) if (($field - $(field + 5)) ^ 2 > 9) exit 1
+}'
 
 # An input isn't overwritten under another name, either.
 cp "$example/dots.csv" dots.csv
