@@ -20,6 +20,12 @@ pub spec fn is_poor(fit: PanelFit, panel: Resolution, tolerance: F64) -> Bool {
     and F64(fit.offset.y).abs() <= 0.05 * F64(panel.height))
 }
 
+// A poor fit is still believed if its only fault is one stray dot, on a panel with one to spare.
+pub spec fn must_set_aside(fit: PanelFit, panel: Resolution, tolerance: F64) -> Bool {
+  is_poor(fit, panel, tolerance)
+    and is_poor(PanelFit { ..fit, worst_miss: fit.miss_without_typo }, panel, tolerance)
+}
+
 // `tolerance` is how far a dot may be from its fitted place, in photo pixels. Each test is written
 // so that a NaN fails it.
 pub fn faults_of(fit: PanelFit, panel: Resolution, tolerance: F64) -> List<Fault> {

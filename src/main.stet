@@ -9,6 +9,7 @@ import ./fit { PanelFit }
 import ./layout { Offset, Scale }
 import ./pattern
 import ./report
+import ./rules
 import ./wall { Wall }
 
 // Maps one source image onto a wall of panels, so that it lines up across the bezels.
@@ -42,6 +43,19 @@ claim before report.crops_csv(listed_wall, listed) {
 }
 
 claim before io.save_or_print(_, _) { layout.plan returned _ }
+
+// Where a panel that's set aside was measured to be is used for no rectangle, nor for the scale.
+claim before layout.plan(wall, offsets, _) {
+  every consensus.fit_panels(_, _, tolerance) returned fits {
+    rules.are_trusted(offsets, wall, fits, tolerance)
+  }
+}
+
+claim before layout.filling_scale(wall, offsets) {
+  every consensus.fit_panels(_, _, tolerance) returned fits {
+    rules.are_trusted(offsets, wall, fits, tolerance)
+  }
+}
 
 // Exit codes.
 const success: u8 = 0

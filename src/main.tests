@@ -125,6 +125,8 @@ fn crop_from(seen: [dots.PanelDots], options: Str = "", columns: Int = 2) -> Com
   run_command("crop wall.json dots.csv --scale 1 {options}")
 }
 
+const put_in_line = "; its rectangle is put in line with its row and column"
+
 fn poor_lines(result: CommandResult) -> List<Text> {
   result.stderr.lines().filter(line => line.starts_with("poor fit")).map(line => Text(line))
 }
@@ -156,6 +158,29 @@ test "a crooked panel is measured, and its crop follows it" with scenarios {
 type Count = Int where 2 <= it <= 3
 type Nudge = Int where -9 <= it <= 9
 
+// The sample wall's crops at a scale of 1, if its panels are moved by these whole pixels.
+fn centred_crops(moves: [(Int, Int)], columns: Int) -> Text {
+  xs = List.filled_by(moves.size, panel => 1930 * (panel % columns) + moves[panel].0)
+  ys = List.filled_by(moves.size, panel => 1095 * (panel / columns) + moves[panel].1)
+  (across, downward) = (xs.sorted(), ys.sorted())
+  left = (7680 - 1920 - across[0] - across[xs.size - 1]) / 2
+  top = (4320 - 1080 - downward[0] - downward[ys.size - 1]) / 2
+  var csv = "panel,x,y,width,height\n"
+  for panel in 0..moves.size {
+    name = "r{panel / columns + 1}c{panel % columns + 1}"
+    csv.add("{name},{left + xs[panel]},{top + ys[panel]},1920,1080\n")
+  }
+
+  csv
+}
+
+fn resize_wall(rows: Int, columns: Int) {
+  resized = sample_wall_json
+    .replace(`"rows": 2`, "\"rows\": {rows}")
+    .replace(`"columns": 2`, "\"columns\": {columns}")
+  write_file("wall.json", resized)
+}
+
 // The proofs stop at the layout. This follows one panel from the files to the printed rectangles,
 // with sums of its own.
 test "what's printed for any wall is the centred grid, with a shifted panel's crop moved" (
@@ -170,30 +195,61 @@ test "what's printed for any wall is the centred grid, with a shifted panel's cr
     if panel == shifted { Hang { x: F64(right) + 0.4, y: F64(down) - 0.4 } } else { Hang {} }
   })
 
-  xs = List.filled_by(
-    hangs.size,
-    panel => 1930 * (panel % columns) + if panel == shifted { right } else { 0 },
-  )
-  ys = List.filled_by(
-    hangs.size,
-    panel => 1095 * (panel / columns) + if panel == shifted { down } else { 0 },
-  )
-  (across, downward) = (xs.sorted(), ys.sorted())
-  left = (7680 - 1920 - across[0] - across[xs.size - 1]) / 2
-  top = (4320 - 1080 - downward[0] - downward[ys.size - 1]) / 2
-  var expected = "panel,x,y,width,height\n"
-  for panel in 0..hangs.size {
-    name = "r{panel / columns + 1}c{panel % columns + 1}"
-    expected.add("{name},{left + xs[panel]},{top + ys[panel]},1920,1080\n")
+  var moves = List.filled(hangs.size, (0, 0))
+  moves[shifted] = (right, down)
+  with_tool(() => {
+    resize_wall(rows, columns)
+    result = crop_from(photo_of(hangs, columns), columns: columns)
+    expect result.exit_code == 0 and result.stdout == centred_crops(moves, columns)
+  })
+}
+
+type Trouble = far_right | far_up | tilted | zoomed | two_stray_dots | stray_dot_of_four
+type SmallNudge = Int where -4 <= it <= 4
+type Distance = Int where -3000 <= it <= 3000
+
+test "whatever is wrong with a panel, and wherever it seems to be, it's put in line with the rest" (
+  rows: Count,
+  columns: Count,
+  nudges: [(SmallNudge, SmallNudge); 9],
+  which: u8,
+  trouble: Trouble,
+  distance: Distance,
+) with scenarios {
+  wrong = Int(which) % (rows * columns)
+  var moves: List<(Int, Int)> = nudges[..rows * columns].map(((x, y)) => (Int(x), Int(y)))
+  var hangs = moves.map(((x, y)) => Hang { x: F64(x), y: F64(y) })
+  (near, far) = (F64(distance) / 100.0, F64(distance) + if distance < 0 { -120.0 } else { 120.0 })
+  hangs[wrong] = match trouble {
+    :far_right => Hang { x: far, y: near }
+    :far_up => Hang { x: near, y: -far }
+    :tilted => Hang { tilt: 3.0, x: near, y: near }
+    :zoomed => Hang { scale: 0.95, x: near, y: near }
+    :two_stray_dots | :stray_dot_of_four => Hang { x: near, y: near }
   }
 
+  var seen = photo_of(hangs, columns)
+  if trouble == :two_stray_dots {
+    for dot in [0, 5] { seen[wrong][dot].at.x += far }
+  } else if trouble == :stray_dot_of_four {
+    seen[wrong][0].at.x += far
+    seen[wrong] = seen[wrong].filter(dot => dot.number is 1 | 3 | 7 | 9)
+  }
+
+  // It has one or two others in its column and in its row, so the low median is the least.
+  others = List.filled_by(moves.size, panel => panel).filter(panel => panel != wrong)
+  in_column =
+    others.filter(panel => panel % columns == wrong % columns).map(panel => moves[panel].0)
+  in_row = others.filter(panel => panel / columns == wrong / columns).map(panel => moves[panel].1)
+  moves[wrong] = (in_column.sorted()[0], in_row.sorted()[0])
+
   with_tool(() => {
-    resized = sample_wall_json
-      .replace(`"rows": 2`, "\"rows\": {rows}")
-      .replace(`"columns": 2`, "\"columns\": {columns}")
-    write_file("wall.json", resized)
-    result = crop_from(photo_of(hangs, columns), columns: columns)
-    expect result.exit_code == 0 and result.stdout == expected
+    resize_wall(rows, columns)
+    result = crop_from(seen, columns: columns)
+    expect result.exit_code == 1 and result.stdout == centred_crops(moves, columns)
+    [line] = poor_lines(result) else panic("just one panel should be named")
+    expect line.starts_with("poor fit: r{wrong / columns + 1}c{wrong % columns + 1}: ")
+    expect line.ends_with(put_in_line)
   })
 }
 

@@ -3,6 +3,8 @@
 //
 // A scale's `units` are millionths and an offset's are thousandths, so their product is billionths
 // of a source pixel.
+import ./faults { must_set_aside }
+import ./fit { PanelFit }
 import ./layout { Grid, Layout, Offset, Rect, Scale, Shift }
 import ./wall { Frame, Wall }
 
@@ -224,4 +226,18 @@ pub spec fn can_be_laid_out(wall: Wall, offsets: [Offset], scale: Scale) -> Bool
     and every second in 0..offsets.size {
       every first in 0..second { not collide(wall, offsets, scale, first, second) }
     }
+}
+
+// The rest says which offsets a wall is laid out from, given its panels' fits.
+
+// Whether each offset, to the right or down, is 0 or was measured on a panel that isn't set aside.
+pub spec fn are_trusted(offsets: [Offset], wall: Wall, fits: [PanelFit], tolerance: F64) -> Bool {
+  every offset in offsets {
+    (offset.x == 0 or any fit in fits {
+      fit.offset.x == offset.x and not must_set_aside(fit, wall.panel, tolerance)
+    })
+      and (offset.y == 0 or any fit in fits {
+        fit.offset.y == offset.y and not must_set_aside(fit, wall.panel, tolerance)
+      })
+  }
 }
