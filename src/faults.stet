@@ -1,4 +1,4 @@
-// Decides whether a panel's fit is poor.
+// Decides whether a panel's fit is poor, and whether it's too poor to believe.
 import ./fit { PanelFit }
 import ./wall { Resolution }
 
@@ -41,6 +41,18 @@ pub fn faults_of(fit: PanelFit, panel: Resolution, tolerance: F64) -> List<Fault
   }
 
   faults
+}
+
+// Whether a panel's rectangle should ignore its fit. The solver copes with one mistyped dot, if the
+// panel has a dot to spare, so that fault alone is overlooked.
+pub fn is_set_aside(fit: PanelFit, panel: Resolution, tolerance: F64) -> Bool {
+  claim result == must_set_aside(fit, panel, tolerance)
+
+  match faults_of(fit, panel, tolerance) {
+    [] => false
+    [:stray_dot] => not (fit.miss_without_typo <= tolerance)
+    else => true
+  }
 }
 
 // Ranks fits by their worst measure as a share of its limit, so a poor one is over 1.

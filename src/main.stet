@@ -8,6 +8,7 @@ import ./faults
 import ./fit { PanelFit }
 import ./layout { Offset, Scale }
 import ./pattern
+import ./placement
 import ./report
 import ./rules
 import ./wall { Wall }
@@ -134,7 +135,7 @@ fn crop(options: CropOptions) -> u8 {
   io.print_error(report.fit_table(wall, fits))
   for line in poor_fits { io.print_error(line) }
 
-  write_crops(wall, fits.map(panel => panel.offset), options)
+  write_crops(wall, placement.offsets(wall, fits, options.tolerance), options)
   if poor_fits.is_empty() { success } else { poor_fit }
 }
 

@@ -294,14 +294,15 @@ test "panels that are upside down, zoomed or cabled in each other's place are na
     wrong = crop_from(photo_of([Hang { tilt: 179.0 }, Hang {}, Hang {}, Hang { scale: 1.05 }]))
     expect wrong.exit_code == 1
     expect poor_lines(wrong) == [
-      "poor fit: r1c1: it's tilted by 179.00 degrees",
-      "poor fit: r2c2: it's 105.0% of the usual size",
+      "poor fit: r1c1: it's tilted by 179.00 degrees{put_in_line}",
+      "poor fit: r2c2: it's 105.0% of the usual size{put_in_line}",
     ]
 
     var swapped = photo_of(hung_true)
     swapped.swap(0, 1)
-    expect poor_lines(crop_from(swapped))
-      == ["r1c1", "r1c2"].map(name => "poor fit: {name}: it's far from its place in the grid")
+    expect poor_lines(crop_from(swapped)) == ["r1c1", "r1c2"].map(
+      name => "poor fit: {name}: it's far from its place in the grid{put_in_line}"
+    )
   })
 }
 

@@ -9,10 +9,10 @@ pub fn median(values: [F64]) -> F64 {
 }
 
 // Like `median`, but always one of the values: of the middle two, the lower.
-pub fn low_median(values: [F64]) -> F64 {
+pub fn low_median<T: Copy + Ordered>(values: [T]) -> T {
   require values.size > 0
 
-  values.sorted_by(value => value)[(values.size - 1) / 2]
+  values.sorted()[(values.size - 1) / 2]
 }
 
 pub fn median_point(points: [Vec2<F64>]) -> Vec2<F64> {

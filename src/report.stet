@@ -53,9 +53,13 @@ pub fn poor_fits(wall: Wall, fits: [PanelFit], tolerance: F64) -> List<Text> {
 
   var lines = List<Text>()
   for panel, fit in fits {
-    reasons = faults.faults_of(fit, wall.panel, tolerance).map(fault => describe(fault, fit))
-    if not reasons.is_empty() {
-      lines.push("poor fit: {wall.panel_name(panel)}: {reasons.join("; ")}")
+    var remarks = faults.faults_of(fit, wall.panel, tolerance).map(fault => describe(fault, fit))
+    if faults.is_set_aside(fit, wall.panel, tolerance) {
+      remarks.push("its rectangle is put in line with its row and column")
+    }
+
+    if not remarks.is_empty() {
+      lines.push("poor fit: {wall.panel_name(panel)}: {remarks.join("; ")}")
     }
   }
 

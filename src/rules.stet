@@ -230,14 +230,21 @@ pub spec fn can_be_laid_out(wall: Wall, offsets: [Offset], scale: Scale) -> Bool
 
 // The rest says which offsets a wall is laid out from, given its panels' fits.
 
+pub spec fn is_trusted_x(x: Shift, wall: Wall, fits: [PanelFit], tolerance: F64) -> Bool {
+  x == 0 or any fit in fits {
+    fit.offset.x == x and not must_set_aside(fit, wall.panel, tolerance)
+  }
+}
+
+pub spec fn is_trusted_y(y: Shift, wall: Wall, fits: [PanelFit], tolerance: F64) -> Bool {
+  y == 0 or any fit in fits {
+    fit.offset.y == y and not must_set_aside(fit, wall.panel, tolerance)
+  }
+}
+
 // Whether each offset, to the right or down, is 0 or was measured on a panel that isn't set aside.
 pub spec fn are_trusted(offsets: [Offset], wall: Wall, fits: [PanelFit], tolerance: F64) -> Bool {
   every offset in offsets {
-    (offset.x == 0 or any fit in fits {
-      fit.offset.x == offset.x and not must_set_aside(fit, wall.panel, tolerance)
-    })
-      and (offset.y == 0 or any fit in fits {
-        fit.offset.y == offset.y and not must_set_aside(fit, wall.panel, tolerance)
-      })
+    is_trusted_x(offset.x, wall, fits, tolerance) and is_trusted_y(offset.y, wall, fits, tolerance)
   }
 }

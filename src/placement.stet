@@ -1,0 +1,47 @@
+// Chooses the offsets that the wall is laid out from. A panel follows its fit, unless it's set
+// aside. Then it's put in line with the panels that aren't.
+import ./faults
+import ./fit { PanelFit }
+import ./layout { Offset, Shift }
+import ./median { low_median }
+import ./rules
+import ./wall { Wall }
+
+fn typical(shifts: [Shift]) -> Shift {
+  claim result == 0 or shifts.has(result)
+
+  if shifts.is_empty() { 0 } else { low_median(shifts) }
+}
+
+// Returns an offset for each panel, given the fit of each.
+pub fn offsets(wall: Wall, fits: [PanelFit], tolerance: F64) -> List<Offset> {
+  require fits.size == wall.panel_count()
+  claim rules.are_trusted(result, wall, fits, tolerance)
+
+  var by_column = List.filled(wall.columns, List<Shift>())
+  var by_row = List.filled(wall.rows, List<Shift>())
+  for panel, fit in fits {
+    invariant every shifts in by_column {
+      every x in shifts { rules.is_trusted_x(x, wall, fits, tolerance) }
+    }
+
+    invariant every shifts in by_row {
+      every y in shifts { rules.is_trusted_y(y, wall, fits, tolerance) }
+    }
+
+    if not faults.is_set_aside(fit, wall.panel, tolerance) {
+      by_column[wall.column_of(panel)].push(fit.offset.x)
+      by_row[wall.row_of(panel)].push(fit.offset.y)
+    }
+  }
+
+  rights = by_column.map(shifts => typical(shifts))
+  downs = by_row.map(shifts => typical(shifts))
+  List.filled_by(fits.size, panel => {
+    if faults.is_set_aside(fits[panel], wall.panel, tolerance) {
+      Offset { x: rights[wall.column_of(panel)], y: downs[wall.row_of(panel)] }
+    } else {
+      fits[panel].offset
+    }
+  })
+}
