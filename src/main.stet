@@ -46,15 +46,18 @@ claim before report.crops_csv(listed_wall, listed) {
 claim before io.save_or_print(_, _) { layout.plan returned _ }
 
 // Where a panel that's set aside was measured to be is used for no rectangle, nor for the scale.
+// It's put in line with the others, which follow their fits.
 claim before layout.plan(wall, offsets, _) {
   every consensus.fit_panels(_, _, tolerance) returned fits {
     rules.are_trusted(offsets, wall, fits, tolerance)
+      and rules.are_in_line(offsets, wall, fits, tolerance)
   }
 }
 
 claim before layout.filling_scale(wall, offsets) {
   every consensus.fit_panels(_, _, tolerance) returned fits {
     rules.are_trusted(offsets, wall, fits, tolerance)
+      and rules.are_in_line(offsets, wall, fits, tolerance)
   }
 }
 

@@ -9,6 +9,7 @@ import ./wall { Wall }
 
 fn typical(shifts: [Shift]) -> Shift {
   claim result == 0 or shifts.has(result)
+  claim rules.is_low_median(result, shifts)
 
   if shifts.is_empty() { 0 } else { low_median(shifts) }
 }
@@ -17,10 +18,19 @@ fn typical(shifts: [Shift]) -> Shift {
 pub fn offsets(wall: Wall, fits: [PanelFit], tolerance: F64) -> List<Offset> {
   require fits.size == wall.panel_count()
   claim rules.are_trusted(result, wall, fits, tolerance)
+  claim rules.are_in_line(result, wall, fits, tolerance)
 
   var by_column = List.filled(wall.columns, List<Shift>())
   var by_row = List.filled(wall.rows, List<Shift>())
   for panel, fit in fits {
+    invariant every column, shifts in by_column {
+      shifts == rules.rights_in(column, wall, fits[..panel], tolerance)
+    }
+
+    invariant every row, shifts in by_row {
+      shifts == rules.downs_in(row, wall, fits[..panel], tolerance)
+    }
+
     invariant every shifts in by_column {
       every x in shifts { rules.is_trusted_x(x, wall, fits, tolerance) }
     }

@@ -248,3 +248,39 @@ pub spec fn are_trusted(offsets: [Offset], wall: Wall, fits: [PanelFit], toleran
     is_trusted_x(offset.x, wall, fits, tolerance) and is_trusted_y(offset.y, wall, fits, tolerance)
   }
 }
+
+// Whether `middle` is the median of `shifts`, or the smaller of two middle ones, or 0 if there are
+// none.
+pub spec fn is_low_median(middle: Shift, shifts: [Shift]) -> Bool {
+  if shifts.size == 0 { return middle == 0 }
+  2 * shifts.count(shift => shift < middle) < shifts.size
+    and shifts.size <= 2 * shifts.count(shift => shift <= middle)
+}
+
+// The offsets to the right of the panels in a column that aren't set aside.
+pub spec fn rights_in(column: Int, wall: Wall, fits: [PanelFit], tolerance: F64) -> [Shift] {
+  fit = fits.last() else return []
+  panel = fits.size - 1
+  counts = panel % wall.columns == column and not must_set_aside(fit, wall.panel, tolerance)
+  rights_in(column, wall, fits[..panel], tolerance) + if counts { [fit.offset.x] } else { [] }
+}
+
+// The offsets down of the panels in a row that aren't set aside.
+pub spec fn downs_in(row: Int, wall: Wall, fits: [PanelFit], tolerance: F64) -> [Shift] {
+  fit = fits.last() else return []
+  panel = fits.size - 1
+  counts = panel / wall.columns == row and not must_set_aside(fit, wall.panel, tolerance)
+  downs_in(row, wall, fits[..panel], tolerance) + if counts { [fit.offset.y] } else { [] }
+}
+
+// Whether the panels that are set aside are in line with the others, which follow their fits.
+pub spec fn are_in_line(offsets: [Offset], wall: Wall, fits: [PanelFit], tolerance: F64) -> Bool {
+  offsets.size == fits.size and every panel, offset in offsets {
+    if must_set_aside(fits[panel], wall.panel, tolerance) {
+      is_low_median(offset.x, rights_in(panel % wall.columns, wall, fits, tolerance))
+        and is_low_median(offset.y, downs_in(panel / wall.columns, wall, fits, tolerance))
+    } else {
+      offset == fits[panel].offset
+    }
+  }
+}
