@@ -38,3 +38,18 @@ expect judged(PanelFit { ..perfect, scale: each(0.979, 1.021, 0.0) }) == [:wrong
 
 expect judged(PanelFit { ..perfect, offset: each(Offset { x: -97 }, Offset { y: 55 }) })
   == [:out_of_place]
+
+fn sets_aside(fit: PanelFit) -> Bool {
+  is_set_aside(fit, Resolution { width: 1920, height: 1080 }, 3.0)
+}
+
+test "a poor panel is set aside, unless its only fault is one stray dot" {
+  typo = PanelFit { ..perfect, worst_miss: 90.0, miss_without_typo: 3.0 }
+  expect not sets_aside(perfect) and not sets_aside(typo)
+  expect sets_aside(PanelFit { ..typo, miss_without_typo: each(3.01, F64.nan()) })
+
+  fit = each(perfect, typo)
+  expect sets_aside(PanelFit { ..fit, tilt_degrees: 1.01 })
+  expect sets_aside(PanelFit { ..fit, scale: 0.979 })
+  expect sets_aside(PanelFit { ..fit, offset: Offset { y: -54.001 } })
+}

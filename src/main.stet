@@ -124,6 +124,12 @@ fn crop(options: CropOptions) -> u8 {
     any report.poor_fits(_, _, _) returned lines { lines.is_empty() == (result == 0) }
   }
 
+  claim if succeeds and result == 0 {
+    every consensus.fit_panels(wall, _, _) returned fits {
+      every fit in fits { not faults.must_set_aside(fit, wall.panel, options.tolerance) }
+    }
+  }
+
   refuse_to_overwrite(options.wall, options.out)
   refuse_to_overwrite(options.dots, options.out)
   wall = read_wall(options.wall)
