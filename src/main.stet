@@ -126,7 +126,9 @@ fn crop(options: CropOptions) -> u8 {
 
   claim if succeeds and result == 0 {
     every consensus.fit_panels(wall, _, _) returned fits {
-      every fit in fits { not faults.must_set_aside(fit, wall.panel, options.tolerance) }
+      every fit in fits {
+        not faults.must_set_aside(fit, wall.panel, options.tolerance)
+      }
     }
   }
 

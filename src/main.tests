@@ -1,5 +1,8 @@
 // These tests run the real main on a simulated machine.
+import json
+import vectors { vec2 }
 import server/scenarios { CommandResult, read_file, run_command, write_file }
+import ./wall { Bezels, Frame, PanelCount, Resolution }
 import ./photos { Hang, View, photograph }
 import ./samples { sample_wall, sample_wall_json }
 
@@ -113,7 +116,7 @@ fn photo_of(hangs: [Hang], columns: Int = 2) -> List<dots.PanelDots> {
   })
 }
 
-fn crop_from(seen: [dots.PanelDots], options: Str = "", columns: Int = 2) -> CommandResult {
+fn write_dots(seen: [dots.PanelDots], columns: Int) {
   var form = "panel,dot,x,y\n"
   for panel, panel_dots in seen {
     for dot in panel_dots {
@@ -122,6 +125,10 @@ fn crop_from(seen: [dots.PanelDots], options: Str = "", columns: Int = 2) -> Com
   }
 
   write_file("dots.csv", form)
+}
+
+fn crop_from(seen: [dots.PanelDots], options: Str = "", columns: Int = 2) -> CommandResult {
+  write_dots(seen, columns)
   run_command("crop wall.json dots.csv --scale 1 {options}")
 }
 
@@ -323,5 +330,150 @@ test "a dots file that's unfinished or meaningless is refused" with scenarios {
     write_file("dots.csv", form.replace(",,", ",0,0"))
     expect run_command("crop wall.json dots.csv")
       == refused("dots.csv: these dots don't look like the wall")
+  })
+}
+
+// The rest are walls of 800 by 400 panels with 10-pixel seams, seen square on and at full size.
+
+fn square_on(hangs: [Hang], columns: Int) -> List<dots.PanelDots> {
+  List.filled_by(hangs.size, panel => List.filled_by(9, index => {
+    hang = hangs[panel]
+    centre = vec2(600.0 + F64(810 * (panel % columns)), 300.0 + F64(410 * (panel / columns)))
+    on_panel = vec2(F64(300 * (index % 3 - 1)), F64(150 * (index / 3 - 1))) * hang.scale
+    axis = vec2(hang.tilt.to_radians().cos(), hang.tilt.to_radians().sin())
+    dots.Dot { number: index + 1, at: centre + vec2(hang.x, hang.y) + on_panel.rotate(axis) }
+  }))
+}
+
+fn crop_small_panels(
+  seen: [dots.PanelDots],
+  columns: PanelCount,
+  source: Frame,
+  options: Str = "--scale 1",
+) -> CommandResult {
+  write_file("wall.json", json.encode(Wall {
+    source,
+    rows: seen.size / columns,
+    columns,
+    panel: Resolution { width: 800, height: 400 },
+    picture_width_mm: 800,
+    bezel_mm: Bezels { left: 5, right: 5, top: 5, bottom: 5 },
+  }))
+
+  write_dots(seen, columns)
+  run_command("crop wall.json dots.csv {options}")
+}
+
+fn expect_crops(result: CommandResult, xs: [Int], ys: [Int], columns: Int) {
+  var csv = "panel,x,y,width,height\n"
+  for panel, x in xs {
+    csv.add("r{panel / columns + 1}c{panel % columns + 1},{x},{ys[panel]},800,400\n")
+  }
+
+  expect result.exit_code == 1 and result.stdout == csv
+}
+
+test "of two middle offsets, a panel that's set aside gets the smaller, signs included"
+    with scenarios {
+  var hangs = [Hang {}; 9]
+  hangs[2].x = 6.0
+  hangs[5].x = 2.0
+  hangs[6].y = -3.0
+  hangs[7].y = 5.0
+  var seen = square_on(hangs, 3)
+  for index in 0..9 {
+    seen[8][index].at = vec2(seen[8][index].at.y, seen[8][index].at.x)
+  }
+
+  with_tool(() => {
+    result = crop_small_panels(seen, 3, Frame { width: 2500, height: 1300 })
+    xs = [37, 847, 1663, 37, 847, 1659, 37, 847, 1659]
+    expect_crops(result, xs, [37, 37, 37, 447, 447, 447, 854, 862, 854], 3)
+    expect poor_lines(result) is [line] and line.starts_with("poor fit: r3c3: ")
+  })
+}
+
+test "panels that are set aside don't count for each other, and the table has what was measured"
+    with scenarios {
+  var hangs = [Hang {}; 9]
+  hangs[2].x = 4.0
+  hangs[5] = Hang { tilt: 2.0, x: -7.0, y: 3.0 }
+  hangs[8] = Hang { scale: 0.95, x: -9.0, y: -4.0 }
+  with_tool(() => {
+    result = crop_small_panels(square_on(hangs, 3), 3, Frame { width: 2500, height: 1300 })
+    xs = [38, 848, 1662, 38, 848, 1662, 38, 848, 1662]
+    expect_crops(result, xs, [40, 40, 40, 450, 450, 450, 860, 860, 860], 3)
+    expect result.stderr.contains("r2c3         2.00       -7.00       3.00  1.0000")
+    expect poor_lines(result) == [
+      "poor fit: r2c3: it's tilted by 2.00 degrees{put_in_line}",
+      "poor fit: r3c3: it's 95.0% of the usual size{put_in_line}",
+    ]
+  })
+}
+
+test "with no other panel in its column, a panel that's set aside has no offset to the right"
+    with scenarios {
+  hangs = [Hang { x: -3.0 }, Hang {}, Hang {}, Hang {}, Hang { x: 300.0, y: 60.0 }]
+  with_tool(() => {
+    result = crop_small_panels(square_on(hangs, 5), 5, Frame { width: 4100, height: 500 })
+    expect_crops(result, [28, 841, 1651, 2461, 3271], [50; 5], 5)
+    expect poor_lines(result)
+      == ["poor fit: r1c5: it's far from its place in the grid{put_in_line}"]
+  })
+}
+
+const last_one_shifted = [Hang {}, Hang {}, Hang {}, Hang { x: 4.0, y: 3.0 }]
+
+test "a panel with one stray dot among five or more still follows its fit" with scenarios {
+  var seen = square_on(last_one_shifted, 2)
+  seen[3][4].at.x += 90.0
+  entered = each("123456789", "13579")
+  seen[3] = seen[3].filter(dot => entered.contains("{dot.number}"))
+  with_tool(() => {
+    result = crop_small_panels(seen, 2, Frame { width: 1700, height: 900 })
+    expect_crops(result, [43, 853, 43, 857], [43, 43, 453, 456], 2)
+    expect poor_lines(result) == ["poor fit: r2c2: dot 5 is 90.0 photo px from its fitted place"]
+  })
+}
+
+test "a panel with one stray dot among four is set aside, if it's past the tolerance"
+    with scenarios {
+  var seen = square_on(last_one_shifted, 2)
+  seen[3][8].at.x += 90.0
+  seen[3] = seen[3].filter(dot => dot.number is 1 | 3 | 7 | 9)
+  source = Frame { width: 1700, height: 900 }
+  with_tool(() => {
+    result = crop_small_panels(seen, 2, source)
+    expect_crops(result, [45, 855, 45, 855], [45, 45, 455, 455], 2)
+    expect poor_lines(result)
+      == ["poor fit: r2c2: dot 9 is 90.0 photo px from its fitted place{put_in_line}"]
+    lenient = crop_small_panels(seen, 2, source, "--scale 1 --tolerance 100")
+    expect lenient.exit_code == 0 and lenient.stdout != result.stdout
+  })
+}
+
+test "if every panel is set aside, the answer is the even grid" with scenarios {
+  seen = square_on([Hang {}, Hang { tilt: 4.0, x: 30.0, y: 12.0 }], 2)
+  with_tool(() => {
+    result = crop_small_panels(seen, 2, Frame { width: 1610, height: 900 }, "")
+    expect_crops(result, [0, 810], [250, 250], 2)
+    expect result.stdout == run_command("crop wall.json").stdout
+    expect poor_lines(result) == [
+      "poor fit: r1c1: it's tilted by -2.00 degrees{put_in_line}",
+      "poor fit: r1c2: it's tilted by 2.00 degrees{put_in_line}",
+    ]
+  })
+}
+
+test "a wall is refused if a panel that's put in line overlaps another, or doesn't fit"
+    with scenarios {
+  hangs = [Hang {}, Hang { x: 12.0 }, Hang { x: 6.0, y: 600.0 }, Hang {}, Hang {}]
+  with_tool(() => {
+    result = crop_small_panels(square_on(hangs, 5), 5, Frame { width: 4100, height: 500 })
+    expect result.exit_code == 2 and result.stdout == ""
+    expect result.stderr.contains("bezelmap: r1c2 and r1c3 would show the same pixels")
+    cramped = crop_small_panels(square_on(hangs, 5), 5, Frame { width: 4039, height: 500 })
+    expect cramped.exit_code == 2 and cramped.stdout == ""
+    expect cramped.stderr.contains("the wall needs a source of 4040x400")
   })
 }

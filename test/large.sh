@@ -39,11 +39,13 @@ awk -v side="$side" 'BEGIN {
   }
 }' | cmp - crops.csv
 
-# With the first row's x all 1000 too small, just that row is named, and no other moves.
+# With the first row's x all 1000 too small, just that row is named, and no other moves. It's put
+# in line with the others, so the rectangles are the same.
 awk -F , -v OFS=, '$1 ~ /^r1c/ { $3 = sprintf("%.6f", $3 - 1000) } 1' dots.csv > wrong.csv
 code=0
-"$PROGRAM" crop wall.json wrong.csv --scale 1 > /dev/null 2> wrong_report || code=$?
+"$PROGRAM" crop wall.json wrong.csv --scale 1 -o wrong_crops.csv 2> wrong_report || code=$?
 test "$code" = 1
+cmp crops.csv wrong_crops.csv
 test "$(grep -c '^poor fit' wrong_report)" = "$side"
 test "$(grep -c '^poor fit: r1c' wrong_report)" = "$side"
 other_rows() { awk '/^r[0-9]/ && !/^r1c/ { print $1, $3, $4 }' "$1"; }
