@@ -97,6 +97,8 @@ fn place_crops(wall: Wall, grid: Grid, offsets: [Offset], scale: Scale) -> List<
   for panel, offset in offsets {
     // A crop is at most 255 steps along the grid, and a step is a size and a gap.
     prove 0 <= panel / wall.columns <= 255 and 0 <= panel % wall.columns <= 255
+
+    // So it's at most 510 lengths down, and as many across.
     prove 0 <= (panel / wall.columns) * (grid.height + grid.gap_y) <= 510 * max_length
     prove 0 <= (panel % wall.columns) * (grid.width + grid.gap_x) <= 510 * max_length
     x = grid.x + wall.column_of(panel) * (grid.width + grid.gap_x)
@@ -261,6 +263,8 @@ pub fn filling_scale(wall: Wall, offsets: [Offset]) -> Scale {
   while low < high {
     invariant 1 <= low <= 62_500_000_000 and high <= 62_500_000_000
     invariant low == 1 or rules.fits_source(wall, offsets, Ratio.units(low))
+
+    // The scale just above `high` has been ruled out.
     invariant every next: Scale {
       if next.units == high + 1 {
         not rules.fits_source(wall, offsets, next) or rules.overfills_source(wall, next)
