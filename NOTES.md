@@ -1,13 +1,9 @@
 # Notes
 
 ## Open questions for the owner
-1. **Should a panel that's set aside still help to say where offset 0 is?** Offsets are measured from
-   the median panel, and a poor one counts towards that if the fit can't leave it out: on a wall of
-   two, or with over half of the panels poor. On a 1 by 2 wall with 10-pixel seams, put r1c2 200
-   pixels low and 5 to the left. The table gives r1c1 an offset of 5 to the right, and r1c2, with no
-   panel to count in its column, gets 0. So the gap is 5 pixels, and at 20 to the left the wall is
-   refused. That's against the spirit of rule 7. Taking the median of the panels that aren't set
-   aside in place of 0 would mend it. Decided: it's 0, and the fit is unchanged, as the owner asked.
+1. **Do the dots of a panel that's left out count towards the nine that measuring a bend needs?**
+   Decided: yes, since the ticket says "in all", and refusing would let one wrong panel spoil the
+   others. So on a 1 by 3 wall with four dots each and one wrong panel, the bend comes from eight.
 
 ## Rules that must always hold
 1. No source pixel is shown on two panels.
@@ -17,10 +13,15 @@
    that put it in line stand in for its fitted ones, here and in rule 5.
 5. The gap between neighbours is the bezel width to the nearest pixel, and differs from that only by
    how far the panels were found to hang out of place.
-6. A panel whose dots don't fit is named, and doesn't spoil the fit of the others.
+6. A panel whose dots don't fit is named, and doesn't spoil the fit of the others, through a bent
+   lens too.
 7. Where the dots of a panel that's set aside would put it is used for no rectangle, and not for the
    scale.
 8. A panel is never set aside without being named, and the exit code is then never 0.
+9. With `--photo`, on a wall of two or more panels with all their dots read exactly, any bend from
+   -10% to 10% gives the fit that a perfect lens would, to a tenth of a panel pixel.
+10. No rectangle is worked out from a bend that isn't reported, or that's reported as outside that
+    range.
 
 ## Other rules
 - When a panel hangs out of place and isn't set aside, the picture wins over the gap. Its rectangle
@@ -30,14 +31,18 @@
   offset. So edges may drift from their true places along a row, but there's no step at a seam.
 - A wall is one model of panel, with square pixels, so there is one resolution and one set of four
   bezel widths. The photo finds seams that are wider than that.
-- The fit doesn't correct for a lens that bends straight lines. That's to be a piece of work of its
-  own, and until then README.md warns of it.
+- A panel that's set aside, with no panel to count in its column or its row, takes the low median of
+  all the panels that aren't set aside. It's 0 only if every panel is set aside.
+- A measured bend is used in full, and rounded to two decimal places only to report it and to check
+  its range. So giving it back with `--bend` can change the table a little.
+- When a measured bend is refused, the table, the bend and the poor fits are still printed first.
 - Tilt, scale and offset are measured against the wall's median panel, since a photo has no level or
   ruler. So a single panel always fits as true, and of two that disagree, either or both may get the
   blame. They share a difference in tilt or size, so neither is named until it's twice the limit.
   The same goes for a wall whose two halves disagree.
-- A poor panel has no say in the perspective or the median, unless its only fault is one stray dot
-  of five or more. So `--tolerance` can change the fit. At most half of the panels are left out.
+- A poor panel has no say in the perspective, the bend or the median, unless its only fault is one
+  stray dot of five or more. So `--tolerance` can change the fit. At most half of the panels are
+  left out.
 - Halves round away from zero. Offsets are kept to a thousandth of a panel pixel before rounding.
 - A measured offset is cut off at a billion pixels.
 - If rectangles would share pixels, the wall is refused, and no edge is moved by more than half a
