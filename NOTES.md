@@ -31,8 +31,6 @@
   offset. So edges may drift from their true places along a row, but there's no step at a seam.
 - A wall is one model of panel, with square pixels, so there is one resolution and one set of four
   bezel widths. The photo finds seams that are wider than that.
-- A panel that's set aside, with no panel to count in its column or its row, takes the low median of
-  all the panels that aren't set aside. It's 0 only if every panel is set aside.
 - A measured bend is used in full, and rounded to two decimal places only to report it and to check
   its range. So giving it back with `--bend` can change the table a little.
 - When a measured bend is refused, the table, the bend and the poor fits are still printed first.

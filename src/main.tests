@@ -411,7 +411,7 @@ test "panels that are set aside don't count for each other, and the table has wh
   })
 }
 
-test "with no other panel in its column, a panel that's set aside has no offset to the right"
+test "with no other panel in its column, a panel that's set aside gets the whole wall's median"
     with scenarios {
   hangs = [Hang { x: -3.0 }, Hang {}, Hang {}, Hang {}, Hang { x: 300.0, y: 60.0 }]
   with_tool(() => {
@@ -419,6 +419,19 @@ test "with no other panel in its column, a panel that's set aside has no offset 
     expect_crops(result, [28, 841, 1651, 2461, 3271], [50; 5], 5)
     expect poor_lines(result)
       == ["poor fit: r1c5: it's far from its place in the grid{put_in_line}"]
+  })
+}
+
+test "on a wall of two, where a panel that's set aside seems to be doesn't change the seam"
+    with scenarios {
+  (along, across) = (each(-20.0, -5.0, 0.0, 5.0), each(-200.0, 200.0))
+  with_tool(() => {
+    row = square_on([Hang {}, Hang { x: along, y: across }], 2)
+    in_row = crop_small_panels(row, 2, Frame { width: 1700, height: 500 })
+    expect_crops(in_row, [45, 855], [50, 50], 2)
+    column = square_on([Hang {}, Hang { x: across, y: along }], 1)
+    in_column = crop_small_panels(column, 1, Frame { width: 900, height: 900 })
+    expect_crops(in_column, [50, 50], [45, 455], 1)
   })
 }
 

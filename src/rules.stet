@@ -273,12 +273,33 @@ pub spec fn downs_in(row: Int, wall: Wall, fits: [PanelFit], tolerance: F64) -> 
   downs_in(row, wall, fits[..panel], tolerance) + if counts { [fit.offset.y] } else { [] }
 }
 
+// The offsets to the right of all the panels that aren't set aside.
+pub spec fn all_rights(wall: Wall, fits: [PanelFit], tolerance: F64) -> [Shift] {
+  fit = fits.last() else return []
+  counts = not must_set_aside(fit, wall.panel, tolerance)
+  all_rights(wall, fits[..fits.size - 1], tolerance) + if counts { [fit.offset.x] } else { [] }
+}
+
+// The offsets down of all the panels that aren't set aside.
+pub spec fn all_downs(wall: Wall, fits: [PanelFit], tolerance: F64) -> [Shift] {
+  fit = fits.last() else return []
+  counts = not must_set_aside(fit, wall.panel, tolerance)
+  all_downs(wall, fits[..fits.size - 1], tolerance) + if counts { [fit.offset.y] } else { [] }
+}
+
+// Whether `shift` is the low median of a row or a column, or of the whole wall if that has none.
+pub spec fn is_in_line(shift: Shift, line: [Shift], whole_wall: [Shift]) -> Bool {
+  if line.size == 0 { is_low_median(shift, whole_wall) } else { is_low_median(shift, line) }
+}
+
 // Whether the panels that are set aside are in line with the others, which follow their fits.
 pub spec fn are_in_line(offsets: [Offset], wall: Wall, fits: [PanelFit], tolerance: F64) -> Bool {
   offsets.size == fits.size and every panel, offset in offsets {
     if must_set_aside(fits[panel], wall.panel, tolerance) {
-      is_low_median(offset.x, rights_in(panel % wall.columns, wall, fits, tolerance))
-        and is_low_median(offset.y, downs_in(panel / wall.columns, wall, fits, tolerance))
+      column = rights_in(panel % wall.columns, wall, fits, tolerance)
+      row = downs_in(panel / wall.columns, wall, fits, tolerance)
+      is_in_line(offset.x, column, all_rights(wall, fits, tolerance))
+        and is_in_line(offset.y, row, all_downs(wall, fits, tolerance))
     } else {
       offset == fits[panel].offset
     }
