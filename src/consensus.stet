@@ -11,6 +11,7 @@ import random
 import ./dots { PanelDots }
 import ./faults
 import ./fit { PanelFit }
+import ./lens { Correction }
 import ./wall { Wall }
 
 // With this few witnesses, one can bend the camera so far that a sound panel looks the worst.
@@ -25,7 +26,7 @@ const pairs_to_try = 32
 // A fit of the whole wall to some of its panels. A panel whose doubt is over 1 is no witness.
 data Trial { witnesses: List<Int>, fits: List<PanelFit>, doubts: List<F64> }
 
-data Evidence { wall: Wall, seen: [PanelDots], tolerance: F64 }
+data Evidence { wall: Wall, seen: [PanelDots], tolerance: F64, correction: Correction }
 
 // One mistyped dot is overlooked, since the solver copes with it and the other dots are of use.
 fn Evidence.doubt(self, fit: PanelFit) -> F64 {
@@ -33,7 +34,7 @@ fn Evidence.doubt(self, fit: PanelFit) -> F64 {
 }
 
 fn Evidence.trial(self, take witnesses: List<Int>) -> Trial {
-  fits = fit.measure(@wall, @seen, witnesses)
+  fits = fit.measure(@wall, @seen, witnesses, @correction)
   doubts = fits.map(panel => @doubt(panel))
   Trial { witnesses, fits, doubts }
 }
@@ -138,10 +139,11 @@ pub fn fit_panels(
   wall: Wall,
   seen: [PanelDots],
   tolerance: F64 = faults.default_tolerance,
+  correction: Correction = :uncorrected,
 ) -> List<PanelFit> {
   require seen.size == wall.panel_count()
 
-  evidence = Evidence { wall, seen, tolerance }
+  evidence = Evidence { wall, seen, tolerance, correction }
   first = evidence.with_cleared(evidence.whittled())
   if first.is_convincing() { return first.fits }
   second = evidence.with_cleared(evidence.gathered() else return first.fits)

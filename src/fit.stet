@@ -9,6 +9,7 @@ import vectors { Vec2, vec2 }
 import extra/space
 import ./dots { PanelDots }
 import ./layout { Offset, Pixels, Shift }
+import ./lens { Correction, Lens }
 import ./median { low_median, median, median_point }
 import ./pattern { DotNumber }
 import ./scene { Pose, Sighting }
@@ -89,34 +90,42 @@ fn offsets_of(wall: Wall, poses: [Pose<F64>], witnesses: [Int]) -> List<Offset> 
 }
 
 // Fits the camera to the witnesses, and then each other panel to that camera.
-fn solve_from(panels: [List<Sighting>], witnesses: [Int], noise: F64) -> Solution {
+fn solve_from(panels: [List<Sighting>], witnesses: [Int], lens: Lens<F64>, noise: F64) -> Solution {
   require witnesses.is_sorted()
 
-  agreed = solver.solve(witnesses.map(panel => panels[panel]), noise)
+  agreed = solver.solve(witnesses.map(panel => panels[panel]), noise, lens)
   var poses = List<Pose<F64>>(), next = 0
   for panel, sightings in panels {
     if witnesses.get(next) == panel {
       poses.push(agreed.poses[next])
       next += 1
     } else {
-      poses.push(solver.solve_pose(agreed.camera, sightings, noise))
+      poses.push(solver.solve_pose(agreed.camera, sightings, noise, agreed.lens))
     }
   }
 
-  Solution { camera: agreed.camera, poses }
+  Solution { lens: agreed.lens, camera: agreed.camera, poses }
 }
 
 // Returns a fit for each panel, given the dots of each. `witnesses` are panel numbers, in order.
-pub fn measure(wall: Wall, seen: [PanelDots], witnesses: [Int]) -> List<PanelFit> {
+pub fn measure(
+  wall: Wall,
+  seen: [PanelDots],
+  witnesses: [Int],
+  correction: Correction = :uncorrected,
+) -> List<PanelFit> {
   require seen.size == wall.panel_count(), witnesses.size > 0
 
   var panels = seen.map(panel_dots => sightings_of(wall, panel_dots))
+  var lens = correction.lens()
 
   // Some tools measure y upward, and some cameras mirror. No pose can undo that, so it's done here.
   if scene.is_mirrored(witnesses.map(panel => panels[panel])) {
     for edit sightings in panels {
       for edit sighting in sightings { sighting.in_photo.y = -sighting.in_photo.y }
     }
+
+    lens.middle.y = -lens.middle.y
   }
 
   // The solver wants the photo centred on the wall, and zoomed so that a panel's radius is 1.
@@ -128,7 +137,10 @@ pub fn measure(wall: Wall, seen: [PanelDots], witnesses: [Int]) -> List<PanelFit
     for edit sighting in sightings { sighting.in_photo = (sighting.in_photo - middle) / unit }
   }
 
-  solution = solve_from(panels, witnesses, reading_noise / unit)
+  lens.middle = (lens.middle - middle) / unit
+  lens.radius /= unit
+
+  solution = solve_from(panels, witnesses, lens, reading_noise / unit)
   poses = levelled(solution.poses, witnesses)
   offsets = offsets_of(wall, poses, witnesses)
   List.filled_by(poses.size, panel => {

@@ -3,7 +3,10 @@ import random
 import ./consensus { fit_panels }
 import ./dots { Dot }
 import ./faults
-import ./photos { Hang, View, hung_true, photo_pixel, photograph, read_by_eye }
+import ./lens { Bend }
+import ./photos {
+  Hang, View, framed, hung_true, photo_pixel, photo_size, photograph, read_by_eye, through_lens,
+}
 import ./samples { sample_wall }
 import ./wall { Bezels, Resolution }
 
@@ -249,4 +252,70 @@ test "any dots at all are fitted or refused, without a panic" (points: [(F64, F6
   wall = sample_wall(1, 2)
   seen = dots.parse(wall, form) catch _ { return }
   _ = fit_panels(wall, seen) catch NoFit(_) { return }
+}
+
+fn slightly_crooked(wall: Wall, edit rng: random.Rng) -> List<Hang> {
+  List.filled_by(wall.panel_count(), _ => Hang {
+    tilt: rng.float() * 0.8 - 0.4,
+    scale: 0.997 + rng.float() * 0.006,
+    x: rng.float() * 16.0 - 8.0,
+    y: rng.float() * 16.0 - 8.0,
+  })
+}
+
+// A perfect lens's photo from anywhere, turned and perhaps mirrored, with the wall anywhere in it.
+fn any_photo(wall: Wall, hangs: [Hang], zoom: F64, edit rng: random.Rng) -> List<PanelDots> {
+  view = View {
+    side: rng.float() * 100.0 - 50.0,
+    above: rng.float() * 100.0 - 50.0,
+    roll: rng.float() * 360.0,
+  }
+
+  mirror = vec2(1.0, if rng.below(2) == 0 { 1.0 } else { -1.0 })
+  seen: List<PanelDots> = photograph(wall, hangs, view)
+    .map(panel => panel.map(dot => Dot { ..dot, at: dot.at.times(mirror) }))
+  framed(seen, zoom, vec2(rng.float() * 2.0 - 1.0, rng.float() * 2.0 - 1.0))
+}
+
+fn expect_same_fits(fits: [PanelFit], perfect: [PanelFit]) {
+  for panel, fit in fits {
+    other = perfect[panel]
+    (x, y) = (F64(other.offset.x), F64(other.offset.y))
+    expect_fit(fit, Hang { tilt: other.tilt_degrees, scale: other.scale, x, y })
+    expect fit.worst_miss < 1e-3
+  }
+}
+
+type Shape = Int where 0 <= it < shapes.size
+const shapes = [(1, 2), (2, 1), (1, 3), (2, 2), (5, 1), (2, 3), (3, 3), (1, 12), (4, 4)]
+
+test "a bend that's given is undone, wherever the wall is in the photo" (
+  shape: Shape,
+  bend: Bend,
+  seed: u32,
+) {
+  wall = sample_wall(shapes[shape].0, shapes[shape].1)
+  var rng = random.new(seed)
+  hangs = slightly_crooked(wall, edit rng)
+  seen = any_photo(wall, hangs, (10.0).pow(-2.0 * rng.float()), edit rng)
+  fits = fit_panels(wall, through_lens(seen, F64(bend)), correction: :given(photo_size, bend))
+  expect_same_fits(fits, fit_panels(wall, seen))
+}
+
+test "a bend of 0 changes nothing, even with reading noise and a wrong panel" (seed: u32) {
+  wall = sample_wall(2, 3)
+  var rng = random.new(seed)
+  var seen = read_by_eye(any_photo(wall, hung_true(wall), 0.9, edit rng))
+  seen[rng.below(6)] = seen[rng.below(6)]
+  expect fit_panels(wall, seen, correction: :given(photo_size, 0)) == fit_panels(wall, seen)
+}
+
+test "a miss is in the pixels of the photo as it was taken" {
+  wall = sample_wall(3, 3)
+  bend: Bend = each(-10, 10)
+  square_on = framed(photograph(wall, hung_true(wall), View {}), 1.0, Vec2.zero())
+  var seen = through_lens(square_on, F64(bend))
+  seen[0][0].at.x += 50.0
+  fit = fit_panels(wall, seen, correction: :given(photo_size, bend))[0]
+  expect fit.worst_dot == 1 and (fit.worst_miss - 50.0).abs() < 0.1
 }

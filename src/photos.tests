@@ -1,6 +1,7 @@
 // Takes photos of a wall with a pinhole camera, using none of the program's geometry.
-import vectors { vec2 }
+import vectors { Vec2, vec2 }
 import ./dots { Dot, PanelDots }
+import ./lens { PhotoSize }
 import ./wall { Wall }
 
 // How a panel really hangs. The tilt is in degrees, and the offset in panel pixels.
@@ -58,4 +59,37 @@ pub fn photograph(wall: Wall, hangs: [Hang], view: View) -> List<PanelDots> {
 // The dots as a person would read them, to the nearest pixel of the photo.
 pub fn read_by_eye(seen: [PanelDots]) -> List<PanelDots> {
   seen.map(panel => panel.map(dot => Dot { ..dot, at: dot.at.map(F64.round) }))
+}
+
+pub const photo_size = PhotoSize { width: 6000, height: 4000 }
+
+// Moves a photo's wall to `place` in a photo of `photo_size`, and zooms it. Each part of `place`
+// runs from -1 to 1, where the wall touches an edge, as it does at a `zoom` of 1.
+pub fn framed(seen: [PanelDots], zoom: F64, place: Vec2<F64>) -> List<PanelDots> {
+  var low = seen[0][0].at, high = seen[0][0].at
+  for panel in seen {
+    for dot in panel { (low, high) = (low.min(dot.at), high.max(dot.at)) }
+  }
+
+  // The margin leaves room for the strongest pincushion.
+  photo = vec2(F64(photo_size.width), F64(photo_size.height))
+  room = photo * 0.9
+  factor = zoom * min(room.x / (high.x - low.x), room.y / (high.y - low.y))
+  middle = (photo + (room - (high - low) * factor).times(place)) / 2.0
+  seen.map(panel => panel.map(dot => Dot {
+    ..dot,
+    at: middle + (dot.at - (low + high) / 2.0) * factor,
+  }))
+}
+
+// Bends a photo of `photo_size`, as README.md defines it.
+pub fn through_lens(seen: [PanelDots], percent: F64) -> List<PanelDots> {
+  (width, height) = (F64(photo_size.width), F64(photo_size.height))
+  half_diagonal = (width * width + height * height).sqrt() / 2.0
+  seen.map(panel => panel.map(dot => {
+    (x, y) = (dot.at.x - width / 2.0, dot.at.y - height / 2.0)
+    (r, angle) = ((x * x + y * y).sqrt(), y.atan2(x))
+    bent = r * (1.0 + percent / 100.0 * (r / half_diagonal).powi(2))
+    Dot { ..dot, at: vec2(width / 2.0 + bent * angle.cos(), height / 2.0 + bent * angle.sin()) }
+  }))
 }

@@ -2,6 +2,7 @@
 import vectors { Vec2, vec2, vec3 }
 import extra/dual { Elementary }
 import extra/space { Mat3 }
+import ./lens { Lens, straightened }
 import ./median { median_point }
 
 // A dot's known place, measured from its panel's centre, and where it was seen.
@@ -38,6 +39,15 @@ pub fn Camera.locate<T: Elementary>(self, pose: Pose<T>, on_panel: Vec2<T>) -> V
 // Returns where a point of the photo would be in one that was taken square on, if anywhere.
 pub fn Camera.straighten<T: Elementary>(self, in_photo: Vec2<T>) -> Vec2<T>? {
   (try @transform().inverse()).project(in_photo)
+}
+
+// Returns the dots as a perfect lens would show them, for a first guess. One that `lens` can't have
+// put there is left where it is.
+pub fn without_bend(sightings: [Sighting], lens: Lens<F64>) -> List<Sighting> {
+  sightings.map(dot => Sighting {
+    ..dot,
+    in_photo: straightened(lens, dot.in_photo) else dot.in_photo,
+  })
 }
 
 // Whether most triangles of these dots go round the other way in the photo than on their panels.

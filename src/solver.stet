@@ -6,6 +6,7 @@
 import vectors { Vec2, Vec4, vec2, vec4 }
 import extra/dual { Dual }
 import extra/space { Mat4 }
+import ./lens { Lens }
 import ./median { median }
 import ./scene { Camera, Pose, Sighting }
 
@@ -16,12 +17,12 @@ const max_damping = 1e9
 // The fit has settled once a step takes less than this off the cost, for each dot.
 const settled_gain = 1e-12
 
-pub data Solution { camera: Camera<F64>, poses: List<Pose<F64>> }
+pub data Solution { lens: Lens<F64>, camera: Camera<F64>, poses: List<Pose<F64>> }
 
 // How far each of a panel's dots is from where the solution puts it.
 pub fn Solution.misses(self, panel: Int, sightings: [Sighting]) -> List<F64> {
   sightings.map(sighting => match @camera.locate(@poses[panel], sighting.on_panel) {
-    some(expected) => (sighting.in_photo - expected).length()
+    some(expected) => (sighting.in_photo - @lens.bent(expected)).length()
     none => F64.infinity()
   })
 }
@@ -38,8 +39,10 @@ fn cost(misses: [F64], spread: F64) -> F64 { misses.sum(miss => (miss / spread).
 
 fn weight(miss: F64, spread: F64) -> F64 { 1.0 / (1.0 + (miss / spread).powi(2)) }
 
-// Returns where a dot is expected, with its slopes against the pose's four numbers and then the
-// camera's four.
+fn constant(value: F64) -> Dual<F64, 8> { Dual { v: value, d: [0.0; 8] } }
+
+// Returns where a perfect lens would put a dot, with its slopes against the pose's four numbers and
+// then the camera's four.
 fn locate_with_slopes(
   camera: Camera<F64>,
   pose: Pose<F64>,
@@ -57,8 +60,14 @@ fn locate_with_slopes(
   ])
   Camera { stretch, shear, perspective: vec2(perspective_x, perspective_y) }.locate(
     Pose { tilt, scale, centre: vec2(x, y) },
-    vec2(Dual { v: on_panel.x, d: [0.0; 8] }, Dual { v: on_panel.y, d: [0.0; 8] }),
+    vec2(constant(on_panel.x), constant(on_panel.y)),
   )
+}
+
+fn bent_with_slopes(lens: Lens<F64>, point: Vec2<Dual<F64, 8>>) -> Vec2<Dual<F64, 8>> {
+  if lens.bend == 0.0 { return point }
+  middle = vec2(constant(lens.middle.x), constant(lens.middle.y))
+  Lens { middle, radius: constant(lens.radius), bend: constant(lens.bend) }.bent(point)
 }
 
 // One panel's share of the normal equations, in blocks for the pose and the camera.
@@ -98,7 +107,8 @@ fn Equations.add(edit self, expected: Dual<F64, 8>, seen: F64, trust: F64) {
 fn Solution.equations(self, panel: Int, sightings: [Sighting], spread: F64) -> Equations? {
   var equations = Equations {}
   for sighting in sightings {
-    expected = try locate_with_slopes(@camera, @poses[panel], sighting.on_panel)
+    straight = try locate_with_slopes(@camera, @poses[panel], sighting.on_panel)
+    expected = bent_with_slopes(@lens, straight)
     trust = weight((sighting.in_photo - vec2(expected.x.v, expected.y.v)).length(), spread)
     equations.add(expected.x, sighting.in_photo.x, trust)
     equations.add(expected.y, sighting.in_photo.y, trust)
@@ -189,17 +199,17 @@ fn refined(
   best
 }
 
-fn solve_from_scratch(panels: [List<Sighting>], noise: F64) -> Solution {
-  poses = panels.map(sightings => scene.rough_pose(sightings))
-  refined(Solution { camera: scene.square_on(), poses }, panels, :camera_and_poses, noise)
+fn solve_from_scratch(panels: [List<Sighting>], lens: Lens<F64>, noise: F64) -> Solution {
+  poses = panels.map(sightings => scene.rough_pose(scene.without_bend(sightings, lens)))
+  refined(Solution { lens, camera: scene.square_on(), poses }, panels, :camera_and_poses, noise)
 }
 
 // With no other panel to hold it steady, the camera can bend to suit a mistyped corner, and settle
 // there. So the fit is started without each dot in turn, and one of those starts is clean.
-fn solve_lone_panel(sightings: List<Sighting>, noise: F64) -> Solution {
+fn solve_lone_panel(sightings: List<Sighting>, lens: Lens<F64>, noise: F64) -> Solution {
   alone = [sightings]
   solutions = List.filled_by(sightings.size, skipped => {
-    start = solve_from_scratch([sightings[..skipped] + sightings[skipped + 1..]], noise)
+    start = solve_from_scratch([sightings[..skipped] + sightings[skipped + 1..]], lens, noise)
     refined(start, alone, :camera_and_poses, noise)
   })
 
@@ -210,20 +220,24 @@ fn solve_lone_panel(sightings: List<Sighting>, noise: F64) -> Solution {
 // Returns the best solution that it finds, so judge it by its misses. Both
 // ends of a sighting should be in units that make a panel about 1 in size, with the photo's origin
 // on the wall. A dot that misses by less than `noise` is never treated as a mistake.
-pub fn solve(panels: [List<Sighting>], noise: F64) -> Solution {
+pub fn solve(panels: [List<Sighting>], noise: F64, lens: Lens<F64> = lens.perfect) -> Solution {
   // Any four dots of a lone panel fit exactly, so it takes six to tell which one is wrong.
-  if panels is [only] and only.size >= 6 { return solve_lone_panel(only, noise) }
-  solve_from_scratch(panels, noise)
+  if panels is [only] and only.size >= 6 { return solve_lone_panel(only, lens, noise) }
+  solve_from_scratch(panels, lens, noise)
 }
 
-// Fits one more panel to a camera that's already known, and that its dots have no say in.
-pub fn solve_pose(camera: Camera<F64>, sightings: List<Sighting>, noise: F64) -> Pose<F64> {
+// Fits one more panel to a camera and a lens that are already known, and that its dots have no say
+// in.
+pub fn solve_pose(
+  camera: Camera<F64>,
+  sightings: List<Sighting>,
+  noise: F64,
+  lens: Lens<F64> = lens.perfect,
+) -> Pose<F64> {
   // A dot on the horizon is left where it is, since this is only a place to start from.
-  straightened = sightings.map(dot => Sighting {
-    ..dot,
-    in_photo: camera.straighten(dot.in_photo) else dot.in_photo,
-  })
+  straightened = scene.without_bend(sightings, lens)
+    .map(dot => Sighting { ..dot, in_photo: camera.straighten(dot.in_photo) else dot.in_photo })
 
-  start = Solution { camera, poses: [scene.rough_pose(straightened)] }
+  start = Solution { lens, camera, poses: [scene.rough_pose(straightened)] }
   refined(start, [sightings], :poses_only, noise).poses[0]
 }
