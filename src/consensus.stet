@@ -10,7 +10,7 @@
 import random
 import ./dots { PanelDots }
 import ./faults
-import ./fit { PanelFit }
+import ./fit { PanelFit, WallFit }
 import ./lens { Correction }
 import ./wall { Wall }
 
@@ -24,7 +24,7 @@ const panels_per_suspect = 8
 const pairs_to_try = 32
 
 // A fit of the whole wall to some of its panels. A panel whose doubt is over 1 is no witness.
-data Trial { witnesses: List<Int>, fits: List<PanelFit>, doubts: List<F64> }
+data Trial { witnesses: List<Int>, fitted: WallFit, doubts: List<F64> }
 
 data Evidence { wall: Wall, seen: [PanelDots], tolerance: F64, correction: Correction }
 
@@ -34,9 +34,9 @@ fn Evidence.doubt(self, fit: PanelFit) -> F64 {
 }
 
 fn Evidence.trial(self, take witnesses: List<Int>) -> Trial {
-  fits = fit.measure(@wall, @seen, witnesses, @correction)
-  doubts = fits.map(panel => @doubt(panel))
-  Trial { witnesses, fits, doubts }
+  fitted = fit.measure(@wall, @seen, witnesses, @correction)
+  doubts = fitted.panels.map(panel => @doubt(panel))
+  Trial { witnesses, fitted, doubts }
 }
 
 // Returns none if the witnesses that remain don't look like a wall.
@@ -140,12 +140,12 @@ pub fn fit_panels(
   seen: [PanelDots],
   tolerance: F64 = faults.default_tolerance,
   correction: Correction = :uncorrected,
-) -> List<PanelFit> {
+) -> WallFit {
   require seen.size == wall.panel_count()
 
   evidence = Evidence { wall, seen, tolerance, correction }
   first = evidence.with_cleared(evidence.whittled())
-  if first.is_convincing() { return first.fits }
-  second = evidence.with_cleared(evidence.gathered() else return first.fits)
-  if second.beats(first) { second.fits } else { first.fits }
+  if first.is_convincing() { return first.fitted }
+  second = evidence.with_cleared(evidence.gathered() else return first.fitted)
+  if second.beats(first) { second.fitted } else { first.fitted }
 }

@@ -56,7 +56,7 @@ fn named(wall: Wall, fits: [PanelFit]) -> List<Int> {
 
 // The wrong panels are named, and the others are found to hang true, as they do.
 fn expect_only_blamed(wrong: [Int], wall: Wall, seen: [PanelDots]) {
-  fits = fit_panels(wall, seen)
+  fits = fit_panels(wall, seen).panels
   expect named(wall, fits) == wrong
   for panel, fit in fits {
     if wrong.has(panel) { continue }
@@ -158,7 +158,7 @@ test "whichever minority of a wall is plainly wrong, just those are named, and s
 
     // A mistake can leave a panel about where it was, and then it may rightly go unnamed.
     sound = List.filled_by(wall.panel_count(), panel => panel).filter(panel => not wrong.has(panel))
-    truth = fit.measure(wall, seen, sound)
+    truth = fit.measure(wall, seen, sound).panels
     if wrong.all(panel => faults.severity(truth[panel], wall.panel, 3.0) > 2.0) {
       expect_only_blamed(wrong, wall, seen)
     }
@@ -168,8 +168,9 @@ test "whichever minority of a wall is plainly wrong, just those are named, and s
 test "with reading noise, the other panels' fits are exactly as if the wrong one weren't there" {
   (rows, columns) = each((1, 4), (2, 2))
   wall = sample_wall(rows, columns)
-  first = fit_panels(wall, read_by_eye(entered_with(:all_zero, [3], wall, from_the_side)))
-  second = fit_panels(wall, read_by_eye(entered_with(each(Mistake.all), [3], wall, from_the_side)))
+  first = fit_panels(wall, read_by_eye(entered_with(:all_zero, [3], wall, from_the_side))).panels
+  second =
+    fit_panels(wall, read_by_eye(entered_with(each(Mistake.all), [3], wall, from_the_side))).panels
   expect first[..3] == second[..3]
 }
 
@@ -190,20 +191,20 @@ test "a mistake near the tolerance is either overlooked, or named and left out" 
   var seen = photograph(wall, hung_true(wall), from_the_side)
   seen[0] = seen[0].map(dot => Dot { ..dot, at: dot.at.times(vec2(1.0 + stretch, 1.0)) })
   for edit panel in seen { panel = panel.filter(dot => dot.number is 1 | 3 | 7 | 9) }
-  fits = fit_panels(wall, seen)
+  fits = fit_panels(wall, seen).panels
   if named(wall, fits) == [] {
     expect stretch < 0.025
   } else {
-    expect named(wall, fits) == [0] and fits == fit.measure(wall, seen, all_but(0, wall))
+    expect named(wall, fits) == [0] and fits == fit.measure(wall, seen, all_but(0, wall)).panels
   }
 }
 
 test "if no panels agree, half of them are still witnesses" {
   wall = sample_wall(2, 2)
   seen = read_by_eye(photograph(wall, hung_true(wall), from_the_side))
-  fits = fit_panels(wall, seen, 0.001)
+  fits = fit_panels(wall, seen, 0.001).panels
   pairs = [[0, 1], [0, 2], [0, 3], [1, 2], [1, 3], [2, 3]]
-  expect pairs.any(pair => fits == fit.measure(wall, seen, pair))
+  expect pairs.any(pair => fits == fit.measure(wall, seen, pair).panels)
 }
 
 test "a panel whose dots are on the photo's horizon is still named" {
@@ -214,7 +215,7 @@ test "a panel whose dots are on the photo's horizon is still named" {
   horizon = 3000.0 + 4800.0 / (30.0).to_radians().tan()
   for index in 0..9 { seen[3][index].at.x = horizon - 1e-3 * F64(1 + index % 3) }
   expect_only_blamed([3], wall, seen)
-  expect fit_panels(wall, seen)[3].offset.x.abs() == 1_000_000_000
+  expect fit_panels(wall, seen).panels[3].offset.x.abs() == 1_000_000_000
 }
 
 test "of two panels, one whose dots make no sense alone gets all the blame" {
@@ -227,7 +228,7 @@ test "of two panels, one whose dots make no sense alone gets all the blame" {
 test "two panels that each make sense alone, but not together, are both named" {
   wall = sample_wall(1, 2)
   seen = entered_with(:stretched, [each(0, 1)], wall, from_the_side)
-  expect named(wall, fit_panels(wall, seen)) == [0, 1]
+  expect named(wall, fit_panels(wall, seen).panels) == [0, 1]
 }
 
 test "a panel with one mistyped dot is still a witness, if it has a dot to spare" {
@@ -252,7 +253,7 @@ test "a panel within the tolerance is still a witness" {
 test "a panel that really hangs badly is left out, and still measured" {
   wall = sample_wall(2, 2)
   hangs = [Hang {}, Hang { tilt: 2.5, scale: 1.03, x: 150.0, y: -80.0 }, Hang {}, Hang {}]
-  fit = fit_panels(wall, photograph(wall, hangs, from_the_side))[1]
+  fit = fit_panels(wall, photograph(wall, hangs, from_the_side)).panels[1]
   expect (fit.tilt_degrees - 2.5).abs() < 1e-3 and (fit.scale - 1.03).abs() < 1e-5
   expect (fit.offset.x - 150).abs() <= 0.02 and (fit.offset.y + 80).abs() <= 0.02
 }

@@ -9,7 +9,7 @@ import vectors { Vec2, vec2 }
 import extra/space
 import ./dots { PanelDots }
 import ./layout { Offset, Pixels, Shift }
-import ./lens { Correction, Lens }
+import ./lens { Correction, Lens, BendPercent }
 import ./median { low_median, median, median_point }
 import ./pattern { DotNumber }
 import ./scene { Pose, Sighting }
@@ -23,6 +23,11 @@ pub data PanelFit {
   worst_dot: DotNumber,
   worst_miss: F64,         // how far that dot is from where the fit puts it, in photo pixels
   miss_without_typo: F64,  // the next worst miss, if the panel has a dot to spare
+}
+
+pub data WallFit {
+  panels: List<PanelFit>,
+  bend: BendPercent,  // of the lens that they were fitted through, to two decimal places
 }
 
 // The dots aren't a picture of this wall, as when they're all at one point.
@@ -113,7 +118,7 @@ pub fn measure(
   seen: [PanelDots],
   witnesses: [Int],
   correction: Correction = :uncorrected,
-) -> List<PanelFit> {
+) -> WallFit {
   require seen.size == wall.panel_count(), witnesses.size > 0
 
   var panels = seen.map(panel_dots => sightings_of(wall, panel_dots))
@@ -143,7 +148,7 @@ pub fn measure(
   solution = solve_from(panels, witnesses, lens, reading_noise / unit)
   poses = levelled(solution.poses, witnesses)
   offsets = offsets_of(wall, poses, witnesses)
-  List.filled_by(poses.size, panel => {
+  fits = List.filled_by(poses.size, panel => {
     misses = solution.misses(panel, panels[panel])
     worst = misses.find_max_by(miss => miss) else panic("every panel has dots")
     spare_dots = if misses.size > dots.min_dots { 1 } else { 0 }
@@ -156,4 +161,7 @@ pub fn measure(
       miss_without_typo: misses.sorted_by(miss => -miss)[spare_dots] * unit,
     }
   })
+
+  bend = BendPercent.from_float(solution.lens.bend * 100.0, :half_up) else fail NoFit {}
+  WallFit { panels: fits, bend }
 }

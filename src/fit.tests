@@ -48,7 +48,7 @@ test "one crooked panel is found exactly, from wherever the photo was taken" (
   }
 
   view = View { side: F64(side), above: F64(above), roll: F64(roll) }
-  for panel, fit in fit_panels(wall, photograph(wall, hangs, view)) {
+  for panel, fit in fit_panels(wall, photograph(wall, hangs, view)).panels {
     expect_fit(fit, hangs[panel])
     expect fit.worst_miss < 1e-3
   }
@@ -65,7 +65,7 @@ test "every panel may be crooked, and four dots are enough" {
   ]
   var seen = photograph(wall, hangs, from_the_side)
   for edit panel in seen { panel = panel.filter(dot => dot.number is 1 | 3 | 7 | 9) }
-  for panel, fit in fit_panels(wall, seen) { expect_fit(fit, hangs[panel]) }
+  for panel, fit in fit_panels(wall, seen).panels { expect_fit(fit, hangs[panel]) }
 }
 
 test "a mirrored photo gives the same fit, whichever dots were entered" {
@@ -80,7 +80,7 @@ test "a mirrored photo gives the same fit, whichever dots were entered" {
       .map(dot => Dot { ..dot, at: dot.at.times(mirror) })
   }
 
-  for panel, fit in fit_panels(wall, seen) { expect_fit(fit, hangs[panel]) }
+  for panel, fit in fit_panels(wall, seen).panels { expect_fit(fit, hangs[panel]) }
 }
 
 test "panels of any shape can be fitted, with any bezels" {
@@ -97,7 +97,7 @@ test "panels of any shape can be fitted, with any bezels" {
 
   var hangs = hung_true(wall)
   hangs[4] = Hang { tilt: -0.4, scale: 1.003, x: 0.5, y: -0.75 }
-  for panel, fit in fit_panels(wall, photograph(wall, hangs, from_the_side)) {
+  for panel, fit in fit_panels(wall, photograph(wall, hangs, from_the_side)).panels {
     expect_fit(fit, hangs[panel])
   }
 }
@@ -105,7 +105,7 @@ test "panels of any shape can be fitted, with any bezels" {
 test "the smallest walls can be fitted" {
   hangs = each([Hang {}][..], [Hang {}, Hang { x: 3.0, y: 2.0 }][..])
   wall = sample_wall(1, hangs.size)
-  for panel, fit in fit_panels(wall, photograph(wall, hangs, from_the_side)) {
+  for panel, fit in fit_panels(wall, photograph(wall, hangs, from_the_side)).panels {
     expect_fit(fit, hangs[panel])
   }
 }
@@ -116,7 +116,7 @@ test "a mistyped dot is picked out, and spoils no panel's offset" (which: u8, do
   mistyped = Int(which) % 4
   slip = each(-20.0, 300.0, 27_000.0)
   seen[mistyped][dot - 1].at.x += slip
-  fits = fit_panels(wall, seen)
+  fits = fit_panels(wall, seen).panels
   expect fits[mistyped].worst_dot == dot and (fits[mistyped].worst_miss - slip.abs()).abs() < 0.1
   for panel, fit in fits {
     expect offset_error(fit, Hang {}) < 0.1
@@ -130,7 +130,7 @@ test "a mistyped corner dot is picked out on a wall of one panel" {
     read_by_eye(photograph(wall, hung_true(wall), View { side: each(-40.0, 40.0), above: 20.0 }))
   dot = each(1, 3, 7, 9)
   seen[0][dot - 1].at.x += each(-100.0, -18.0, 18.0, 100.0)
-  expect fit_panels(wall, seen)[0].worst_dot == dot
+  expect fit_panels(wall, seen).panels[0].worst_dot == dot
 }
 
 test "of nine dots, any one that's mistyped is picked out, on any wall and from any side" (
@@ -150,7 +150,7 @@ test "of nine dots, any one that's mistyped is picked out, on any wall and from 
       // From 10 to 10,000 pixels, in any direction.
       slip = (10.0).pow(1.0 + 3.0 * rng.float())
       seen[mistyped][dot - 1].at += space.direction(rng.float() * tau) * slip
-      fit = fit_panels(wall, seen)[mistyped]
+      fit = fit_panels(wall, seen).panels[mistyped]
       expect fit.worst_dot == dot and (fit.worst_miss - slip).abs() < faults.default_tolerance
     }
   }
@@ -161,7 +161,7 @@ test "a panel whose dots are nonsense doesn't spoil the others" (seed: u32) {
   var seen = photograph(wall, hung_true(wall), from_the_side), rng = random.new(seed)
   garbled = rng.below(9)
   seen[garbled] = seen[garbled].map(dot => Dot { ..dot, at: vec2(rng.float(), rng.float()) * 4e3 })
-  for panel, fit in fit_panels(wall, seen) {
+  for panel, fit in fit_panels(wall, seen).panels {
     expect if panel == garbled { fit.worst_miss > 100.0 } else { offset_error(fit, Hang {}) < 0.25 }
   }
 }
@@ -174,7 +174,7 @@ test "dots read to the nearest pixel leave the seams about as far out as the dot
   for side in [-25.0, 0.0, 6.5, 15.0] {
     for roll in -10..=10 {
       seen = photograph(wall, hung_true(wall), View { side, above: 7.0, roll: F64(roll) })
-      fits = fit_panels(wall, read_by_eye(seen))
+      fits = fit_panels(wall, read_by_eye(seen)).panels
       for panel, fit in fits {
         here = Hang { x: F64(fit.offset.x), y: F64(fit.offset.y) }
         if panel % 3 > 0 { errors.push(offset_error(fits[panel - 1], here)) }
@@ -211,7 +211,7 @@ test "a single row or column of shifted panels is measured almost as well, and n
       panel = panel.filter(dot => entered.contains("{dot.number}"))
     }
 
-    fits = fit_panels(wall, seen)
+    fits = fit_panels(wall, seen).panels
     for panel, fit in fits {
       expect faults.faults_of(fit, wall.panel, 3.0) == []
       expect fit.tilt_degrees.abs() < 0.15
@@ -230,7 +230,7 @@ test "in a noisy single row, a mistyped dot is named and the seams stay as good"
   (mistyped, dot) = (each(0..4), each(0..9))
   var seen = read_by_eye(photograph(wall, hung_true(wall), from_the_side))
   seen[mistyped][dot].at.y += each(-8.0, 900.0)
-  fits = fit_panels(wall, seen)
+  fits = fit_panels(wall, seen).panels
   expect fits[mistyped].worst_dot == dot + 1
   for panel, fit in fits {
     expect faults.faults_of(fit, wall.panel, 3.0)
@@ -298,8 +298,9 @@ test "a bend that's given is undone, wherever the wall is in the photo" (
   var rng = random.new(seed)
   hangs = slightly_crooked(wall, edit rng)
   seen = any_photo(wall, hangs, (10.0).pow(-2.0 * rng.float()), edit rng)
-  fits = fit_panels(wall, through_lens(seen, F64(bend)), correction: :given(photo_size, bend))
-  expect_same_fits(fits, fit_panels(wall, seen))
+  fitted = fit_panels(wall, through_lens(seen, F64(bend)), correction: :given(photo_size, bend))
+  expect fitted.bend == bend
+  expect_same_fits(fitted.panels, fit_panels(wall, seen).panels)
 }
 
 test "a bend of 0 changes nothing, even with reading noise and a wrong panel" (seed: u32) {
@@ -316,6 +317,6 @@ test "a miss is in the pixels of the photo as it was taken" {
   square_on = framed(photograph(wall, hung_true(wall), View {}), 1.0, Vec2.zero())
   var seen = through_lens(square_on, F64(bend))
   seen[0][0].at.x += 50.0
-  fit = fit_panels(wall, seen, correction: :given(photo_size, bend))[0]
+  fit = fit_panels(wall, seen, correction: :given(photo_size, bend)).panels[0]
   expect fit.worst_dot == 1 and (fit.worst_miss - 50.0).abs() < 0.1
 }

@@ -6,8 +6,8 @@ pub type PhotoPixels = Int where 1 <= it <= 1_000_000
 pub data PhotoSize { width: PhotoPixels, height: PhotoPixels }
 
 // A bend as it's given and reported. A barrel is negative.
-pub type Percent = Decimal(2)
-pub type Bend = Percent where -10 <= it <= 10
+pub type BendPercent = Decimal(2)
+pub type Bend = BendPercent where -10 <= it <= 10
 
 // What the installer has said about the lens.
 pub type Correction = uncorrected | given(PhotoSize, Bend)

@@ -5,7 +5,7 @@ import system
 import ./consensus
 import ./dots
 import ./faults
-import ./fit { PanelFit }
+import ./fit { WallFit }
 import ./layout { Offset, Scale }
 import ./pattern
 import ./placement
@@ -48,16 +48,16 @@ claim before io.save_or_print(_, _) { layout.plan returned _ }
 // Where a panel that's set aside was measured to be is used for no rectangle, nor for the scale.
 // It's put in line with the others, which follow their fits.
 claim before layout.plan(wall, offsets, _) {
-  every consensus.fit_panels(_, _, tolerance) returned fits {
-    rules.are_trusted(offsets, wall, fits, tolerance)
-      and rules.are_in_line(offsets, wall, fits, tolerance)
+  every consensus.fit_panels(_, _, tolerance, _) returned fitted {
+    rules.are_trusted(offsets, wall, fitted.panels, tolerance)
+      and rules.are_in_line(offsets, wall, fitted.panels, tolerance)
   }
 }
 
 claim before layout.filling_scale(wall, offsets) {
-  every consensus.fit_panels(_, _, tolerance) returned fits {
-    rules.are_trusted(offsets, wall, fits, tolerance)
-      and rules.are_in_line(offsets, wall, fits, tolerance)
+  every consensus.fit_panels(_, _, tolerance, _) returned fitted {
+    rules.are_trusted(offsets, wall, fitted.panels, tolerance)
+      and rules.are_in_line(offsets, wall, fitted.panels, tolerance)
   }
 }
 
@@ -91,7 +91,7 @@ fn write_patterns(wall: Wall, folder: Path) {
   }
 }
 
-fn fit_from_file(wall: Wall, file: cli.File, tolerance: F64) -> List<PanelFit> {
+fn fit_from_file(wall: Wall, file: cli.File, tolerance: F64) -> WallFit {
   text = io.read_text(file.path())
   seen = dots.parse(wall, text) catch e { fail refusal(file, "{e}") }
   consensus.fit_panels(wall, seen, tolerance) catch _ {
@@ -125,8 +125,8 @@ fn crop(options: CropOptions) -> u8 {
   }
 
   claim if succeeds and result == 0 {
-    every consensus.fit_panels(wall, _, _) returned fits {
-      every fit in fits {
+    every consensus.fit_panels(wall, _, _, _) returned fitted {
+      every fit in fitted.panels {
         not faults.must_set_aside(fit, wall.panel, options.tolerance)
       }
     }
@@ -141,7 +141,7 @@ fn crop(options: CropOptions) -> u8 {
   }
 
   // Poor panels are named first, since they're the likely cause if the crops are then refused.
-  fits = fit_from_file(wall, dots_file, options.tolerance)
+  fits = fit_from_file(wall, dots_file, options.tolerance).panels
   poor_fits = report.poor_fits(wall, fits, options.tolerance)
   io.print_error(report.fit_table(wall, fits))
   for line in poor_fits { io.print_error(line) }
