@@ -9,11 +9,11 @@ import vectors { Vec2, vec2 }
 import extra/space
 import ./dots { PanelDots }
 import ./layout { Offset, Pixels, Shift }
-import ./lens { Correction, Lens, BendPercent }
+import ./lens { Bend, BendPercent, Correction, Lens, PhotoSize }
 import ./median { low_median, median, median_point }
 import ./pattern { DotNumber }
 import ./scene { Pose, Sighting }
-import ./solver { Solution }
+import ./solver { Solution, Unknowns }
 import ./wall { Wall }
 
 pub data PanelFit {
@@ -94,11 +94,35 @@ fn offsets_of(wall: Wall, poses: [Pose<F64>], witnesses: [Int]) -> List<Offset> 
   moves.map(move => Offset { x: to_shift(move.x - typical.x), y: to_shift(move.y - typical.y) })
 }
 
+// The lens in the solver's units, where the photo's `origin` is at 0 and `unit` of its pixels
+// are 1.
+fn starting_lens(
+  correction: Correction,
+  is_mirrored: Bool,
+  origin: Vec2<F64>,
+  unit: F64,
+) -> Lens<F64> {
+  (photo, bend): (PhotoSize, Bend) = match correction {
+    :uncorrected => return lens.perfect
+    :given(size, given) => (size, given)
+    :measured(size) => (size, 0)
+  }
+
+  middle = photo.middle().times(vec2(1.0, if is_mirrored { -1.0 } else { 1.0 }))
+  lens.with_bend(bend, (middle - origin) / unit, middle.length() / unit)
+}
+
 // Fits the camera to the witnesses, and then each other panel to that camera.
-fn solve_from(panels: [List<Sighting>], witnesses: [Int], lens: Lens<F64>, noise: F64) -> Solution {
+fn solve_from(
+  panels: [List<Sighting>],
+  witnesses: [Int],
+  lens: Lens<F64>,
+  unknowns: Unknowns,
+  noise: F64,
+) -> Solution {
   require witnesses.is_sorted()
 
-  agreed = solver.solve(witnesses.map(panel => panels[panel]), noise, lens)
+  agreed = solver.solve(witnesses.map(panel => panels[panel]), noise, lens, unknowns)
   var poses = List<Pose<F64>>(), next = 0
   for panel, sightings in panels {
     if witnesses.get(next) == panel {
@@ -122,15 +146,13 @@ pub fn measure(
   require seen.size == wall.panel_count(), witnesses.size > 0
 
   var panels = seen.map(panel_dots => sightings_of(wall, panel_dots))
-  var lens = correction.lens()
 
   // Some tools measure y upward, and some cameras mirror. No pose can undo that, so it's done here.
-  if scene.is_mirrored(witnesses.map(panel => panels[panel])) {
+  is_mirrored = scene.is_mirrored(witnesses.map(panel => panels[panel]))
+  if is_mirrored {
     for edit sightings in panels {
       for edit sighting in sightings { sighting.in_photo.y = -sighting.in_photo.y }
     }
-
-    lens.middle.y = -lens.middle.y
   }
 
   // The solver wants the photo centred on the wall, and zoomed so that a panel's radius is 1.
@@ -142,10 +164,10 @@ pub fn measure(
     for edit sighting in sightings { sighting.in_photo = (sighting.in_photo - middle) / unit }
   }
 
-  lens.middle = (lens.middle - middle) / unit
-  lens.radius /= unit
+  lens = starting_lens(correction, is_mirrored, middle, unit)
 
-  solution = solve_from(panels, witnesses, lens, reading_noise / unit)
+  unknowns: Unknowns = if correction is :measured(_) { :everything } else { :camera_and_poses }
+  solution = solve_from(panels, witnesses, lens, unknowns, reading_noise / unit)
   poses = levelled(solution.poses, witnesses)
   offsets = offsets_of(wall, poses, witnesses)
   fits = List.filled_by(poses.size, panel => {
@@ -162,6 +184,6 @@ pub fn measure(
     }
   })
 
-  bend = BendPercent.from_float(solution.lens.bend * 100.0, :half_up) else fail NoFit {}
+  bend = BendPercent.from_float(solution.lens.bend() * 100.0, :half_up) else fail NoFit {}
   WallFit { panels: fits, bend }
 }

@@ -3,7 +3,7 @@ import random
 import ./consensus { fit_panels }
 import ./dots { Dot }
 import ./faults
-import ./lens { Bend }
+
 import ./photos {
   Hang, View, framed, hung_true, photo_pixel, photo_size, photograph, read_by_eye, through_lens,
 }
@@ -319,4 +319,48 @@ test "a miss is in the pixels of the photo as it was taken" {
   seen[0][0].at.x += 50.0
   fit = fit_panels(wall, seen, correction: :given(photo_size, bend)).panels[0]
   expect fit.worst_dot == 1 and (fit.worst_miss - 50.0).abs() < 0.1
+}
+
+// The wall runs from filling the photo down to a hundredth of it.
+test "a bend is measured and undone, wherever the wall is in the photo" (shape: Shape, seed: u32) {
+  wall = sample_wall(shapes[shape].0, shapes[shape].1)
+  var rng = random.new(seed)
+  hangs = slightly_crooked(wall, edit rng)
+  seen = any_photo(wall, hangs, (10.0).pow(-2.0 * rng.float()), edit rng)
+  perfect = fit_panels(wall, seen).panels
+  for bend in [-10.0, 10.0, rng.float() * 20.0 - 10.0] {
+    fitted = fit_panels(wall, through_lens(seen, bend), correction: :measured(photo_size))
+    expect (F64(fitted.bend) - bend).abs() < 0.01
+    expect_same_fits(fitted.panels, perfect)
+  }
+}
+
+test "a long row that's small and in a corner of the photo doesn't lose its bend" {
+  wall = sample_wall(1, 40)
+  view = View { side: each(-45.0, 45.0), above: 30.0, roll: each(0.0, 37.0) }
+  seen = framed(photograph(wall, hung_true(wall), view), each(0.3, 0.03), vec2(1.0, 1.0))
+  fitted = fit_panels(wall, through_lens(seen, -10.0), correction: :measured(photo_size))
+  expect fitted.bend == -10
+  for fit in fitted.panels { expect_fit(fit, Hang {}) }
+}
+
+test "a bend that's out of range is still measured, so that it can be reported" {
+  wall = sample_wall(2, 2)
+  bend = each(-25.0, -10.01, 10.01, 40.0)
+  seen = framed(photograph(wall, hung_true(wall), from_the_side), 0.8, Vec2.zero())
+  expect F64(fit_panels(wall, through_lens(seen, bend), correction: :measured(photo_size)).bend)
+    == bend
+}
+
+test "with dots read to the nearest pixel, a measured bend leaves each panel within 2 pixels" {
+  wall = sample_wall(3, 3)
+  bend = each(-10.0, -2.0, 0.0, 0.5, 10.0)
+  view = View { side: each(-25.0, 0.0, 15.0), above: 7.0, roll: each(-4.0, 1.0) }
+  seen = framed(photograph(wall, hung_true(wall), view), 0.9, vec2(0.3, -0.5))
+  fitted =
+    fit_panels(wall, read_by_eye(through_lens(seen, bend)), correction: :measured(photo_size))
+  expect (F64(fitted.bend) - bend).abs() < 0.2
+  for fit in fitted.panels {
+    expect faults.faults_of(fit, wall.panel, 3.0) == [] and offset_error(fit, Hang {}) < 2.0
+  }
 }
