@@ -2,7 +2,8 @@
 import random
 import vectors { Vec2, vec2 }
 import ./dots { Dot }
-import ./photos { Hang, View, hung_true, photograph, read_by_eye }
+import ./lens { Bend }
+import ./photos { Hang, View, hung_true, photo_size, photograph, read_by_eye, through_lens }
 import ./samples { sample_wall }
 
 const from_the_side = View { side: 25.0, above: -10.0, roll: 4.0 }
@@ -55,8 +56,13 @@ fn named(wall: Wall, fits: [PanelFit]) -> List<Int> {
 }
 
 // The wrong panels are named, and the others are found to hang true, as they do.
-fn expect_only_blamed(wrong: [Int], wall: Wall, seen: [PanelDots]) {
-  fits = fit_panels(wall, seen).panels
+fn expect_only_blamed(
+  wrong: [Int],
+  wall: Wall,
+  seen: [PanelDots],
+  correction: Correction = :uncorrected,
+) {
+  fits = fit_panels(wall, seen, correction: correction).panels
   expect named(wall, fits) == wrong
   for panel, fit in fits {
     if wrong.has(panel) { continue }
@@ -256,4 +262,34 @@ test "a panel that really hangs badly is left out, and still measured" {
   fit = fit_panels(wall, photograph(wall, hangs, from_the_side)).panels[1]
   expect (fit.tilt_degrees - 2.5).abs() < 1e-3 and (fit.scale - 1.03).abs() < 1e-5
   expect (fit.offset.x - 150).abs() <= 0.02 and (fit.offset.y + 80).abs() <= 0.02
+}
+
+test "through a bent lens too, wrong panels are named, and spoil neither the others nor the bend" {
+  (rows, columns, wrong, bend): (Int, Int, [Int], Bend) =
+    each((1, 3, [0][..], -10), (2, 2, [3][..], 10), (2, 3, [2, 5][..], -3.25))
+  wall = sample_wall(rows, columns)
+  mistake = each(Mistake.all)
+  if mistake == :moved_far_away { return }  // With `--photo`, a dot that's outside it is refused.
+  seen = through_lens(entered_with(mistake, wrong, wall, from_the_side), F64(bend))
+  expect_only_blamed(wrong, wall, seen, :given(photo_size, bend))
+  expect_only_blamed(wrong, wall, seen, :measured(photo_size))
+  expect fit_panels(wall, seen, correction: :measured(photo_size)).bend == bend
+}
+
+test "with reading noise, the bend is exactly as if the wrong panel weren't there" {
+  wall = sample_wall(2, 2)
+  entered = each("123456789", "1379")
+  fits = [Mistake.all_zero, each(Mistake.stretched, :from_another_photo, :moved_right)].map(
+    mistake => {
+      var seen = read_by_eye(through_lens(entered_with(mistake, [3], wall, from_the_side), -4.0))
+      for edit panel in seen {
+        panel = panel.filter(dot => entered.contains("{dot.number}"))
+      }
+
+      fit_panels(wall, seen, correction: :measured(photo_size))
+    }
+  )
+
+  expect fits[0].bend == fits[1].bend and fits[0].panels[..3] == fits[1].panels[..3]
+  expect named(wall, fits[1].panels) == [3]
 }

@@ -364,3 +364,26 @@ test "with dots read to the nearest pixel, a measured bend leaves each panel wit
     expect faults.faults_of(fit, wall.panel, 3.0) == [] and offset_error(fit, Hang {}) < 2.0
   }
 }
+
+test "while the bend is measured, any one mistyped dot of nine is still picked out" (
+  bend: Bend,
+  dot: DotNumber,
+  seed: u32,
+) {
+  var rng = random.new(seed)
+  for (rows, columns) in [(1, 1), (1, 2), (2, 2)] {
+    wall = sample_wall(rows, columns)
+    var seen = read_by_eye(through_lens(any_photo(wall, hung_true(wall), 0.9, edit rng), F64(bend)))
+    mistyped = rng.below(seen.size)
+
+    // From 10 to 1,000 pixels, in any direction.
+    slip = (10.0).pow(1.0 + 2.0 * rng.float())
+    seen[mistyped][dot - 1].at += space.direction(rng.float() * tau) * slip
+    fits = fit_panels(wall, seen, correction: :measured(photo_size)).panels
+    expect fits[mistyped].worst_dot == dot
+    for panel, fit in fits {
+      expect faults.faults_of(fit, wall.panel, 3.0)
+        == if panel == mistyped { [:stray_dot] } else { [] }
+    }
+  }
+}
