@@ -2,6 +2,7 @@
 import csv
 import system
 import vectors { Vec2, vec2 }
+import ./lens { PhotoSize }
 import ./pattern { DotNumber, dots_per_panel }
 import ./wall { Wall }
 
@@ -37,9 +38,13 @@ pub fn blank_form(wall: Wall) -> Text {
 fn error_at(line: Int, reason: Str) -> DotsError { DotsError { message: "line {line}: {reason}" } }
 
 // Returns none for a dot that was left blank, as one that's hidden in the photo may be.
-fn Row.position(self, line: Int) -> Vec2<F64>? {
+fn Row.position(self, line: Int, photo: PhotoSize?) -> Vec2<F64>? {
   if @x is none and @y is none { return none }
   (some(x), some(y)) = (@x, @y) else fail error_at(line, "a dot needs both x and y, or neither")
+  if photo is some(size) and not size.holds(vec2(x, y)) {
+    fail error_at(line, "dot {@dot} of {@panel.lower_ascii()} is outside the {size} photo")
+  }
+
   if not (x.abs() <= max_coordinate and y.abs() <= max_coordinate) {
     fail error_at(line, "x and y must be between -{max_coordinate} and {max_coordinate}")
   }
@@ -48,7 +53,7 @@ fn Row.position(self, line: Int) -> Vec2<F64>? {
 }
 
 // Returns each panel's dots. Panels and dots are in reading order, whatever the file's order.
-pub fn parse(wall: Wall, text: Str) -> List<PanelDots> {
+pub fn parse(wall: Wall, text: Str, photo: PhotoSize? = none) -> List<PanelDots> {
   var panels_by_name = Map<Text, Int>()
   for panel in 0..wall.panel_count() { panels_by_name[wall.panel_name(panel)] = panel }
 
@@ -58,7 +63,7 @@ pub fn parse(wall: Wall, text: Str) -> List<PanelDots> {
     row = reader.decode<Row>(csv.RecordOptions { trim_cells: true })
     panel = panels_by_name.get(row.panel.lower_ascii())
       else fail error_at(reader.line, "this wall has no panel \"{row.panel}\"")
-    at = row.position(reader.line) else continue
+    at = row.position(reader.line, photo) else continue
     if seen[panel].any(dot => dot.number == row.dot) {
       fail error_at(reader.line, "dot {row.dot} of {row.panel} is given twice")
     }

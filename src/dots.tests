@@ -2,8 +2,8 @@ import ./samples { sample_wall }
 
 const corners = "panel,dot,x,y\nr1c1,1,10,10\nr1c1,3,90,10\nr1c1,7,10,50\nr1c1,9,90,50\n"
 
-fn complaint(text: Str) -> Text {
-  _ = parse(sample_wall(1, 1), text) catch e { return "{e}" }
+fn complaint(text: Str, photo: PhotoSize? = none) -> Text {
+  _ = parse(sample_wall(1, 1), text, photo) catch e { return "{e}" }
   "accepted"
 }
 
@@ -32,6 +32,16 @@ test "a cell that isn't a dot's number or a coordinate is refused" {
 
 expect complaint(corners.replace("90,50", ",")) == "r1c1 needs at least 4 dots, but has 3"
 expect complaint(blank_form(sample_wall(1, 1))) == "r1c1 needs at least 4 dots, but has 0"
+
+const tight_photo = PhotoSize { width: 90, height: 50 }
+
+expect complaint(corners + "r1c1,2,0,0\nr1c1,4,,", tight_photo) == "accepted"
+
+test "the first dot in the file that's outside the photo is named" {
+  at = each("-0.001,5", "90.001,5", "5,-0.001", "5,50.001", "5,1e200")
+  expect complaint(corners + "R1C1,8,{at}\nr1c1,2,{at}", tight_photo)
+    == "line 6: dot 8 of r1c1 is outside the 90x50 photo"
+}
 
 test "a filled form reads back" {
   wall = sample_wall(2, 3)

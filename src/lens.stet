@@ -5,11 +5,35 @@ import extra/dual { Elementary }
 pub type PhotoPixels = Int where 1 <= it <= 1_000_000
 pub data PhotoSize { width: PhotoPixels, height: PhotoPixels }
 
+PhotoSize is Shown {
+  fn text(self) -> Text { "{@width}x{@height}" }
+}
+
+pub PhotoSize is FromText {
+  misfit = "must be WIDTHxHEIGHT, in whole pixels from 1 to 1,000,000"
+
+  fn read(text: Str) -> PhotoSize? {
+    (width, some(height)) = text.cut('x') else return none
+    PhotoSize {
+      width: try PhotoPixels.of(try width.parse_digits(10)),
+      height: try PhotoPixels.of(try height.parse_digits(10)),
+    }
+  }
+}
+
+// The edges count as inside.
+pub fn PhotoSize.holds(self, point: Vec2<F64>) -> Bool {
+  0.0 <= point.x <= F64(@width) and 0.0 <= point.y <= F64(@height)
+}
+
 pub fn PhotoSize.middle(self) -> Vec2<F64> { vec2(F64(@width), F64(@height)) / 2.0 }
 
 // A bend as it's given and reported. A barrel is negative.
 pub type BendPercent = Decimal(2)
 pub type Bend = BendPercent where -10 <= it <= 10
+
+// The fewest dots, over the whole wall, that a bend may be measured from.
+pub const min_dots_to_measure = 9
 
 // What the installer has said about the lens.
 pub type Correction = uncorrected | given(PhotoSize, Bend) | measured(PhotoSize)

@@ -7,6 +7,7 @@ import ./dots
 import ./faults
 import ./fit { WallFit }
 import ./layout { Offset, Scale }
+import ./lens { Bend, Correction, PhotoSize }
 import ./pattern
 import ./placement
 import ./report
@@ -24,16 +25,26 @@ data CropOptions {
   dots: cli.File?,
   // photo pixels by which a dot may miss before the fit is poor
   tolerance: Tolerance = faults.default_tolerance,
+  // the uncropped photo's size in pixels, to measure the lens's bend and correct for it
+  photo: PhotoSize?,
+  bend: Bend?,     // the lens's known bend, negative for a barrel (default: measure it)
   scale: Scale?,   // source pixels for each panel pixel (default: fill the source)
   out: cli.File?,  // write the rectangles to this file, and not to standard output
 }
+  where photo is none or dots is not none, "--photo needs a dots file",
+    bend is none or photo is not none, "--bend needs --photo"
 
 type Tolerance = F64 where it > 0.0, "must be above 0"
 
 Command is cli.Cli
 
 CropOptions is cli.Cli {
-  wall as "WALL", dots as "DOTS", tolerance as "--tolerance PX", out as "-o --out"
+  wall as "WALL",
+  dots as "DOTS",
+  tolerance as "--tolerance PX",
+  photo as "--photo WIDTHxHEIGHT",
+  bend as "--bend PERCENT",
+  out as "-o --out"
 }
 
 // The rectangles that are written are a layout that `plan` gave for that wall, so its claims apply.
@@ -91,11 +102,33 @@ fn write_patterns(wall: Wall, folder: Path) {
   }
 }
 
-fn fit_from_file(wall: Wall, file: cli.File, tolerance: F64) -> WallFit {
+fn CropOptions.correction(self) -> Correction {
+  size = @photo else return :uncorrected
+  if @bend is some(bend) { :given(size, bend) } else { :measured(size) }
+}
+
+fn fit_from_file(wall: Wall, file: cli.File, options: CropOptions) -> WallFit {
   text = io.read_text(file.path())
-  seen = dots.parse(wall, text) catch e { fail refusal(file, "{e}") }
-  consensus.fit_panels(wall, seen, tolerance) catch _ {
+  seen = dots.parse(wall, text, options.photo) catch e { fail refusal(file, "{e}") }
+  correction = options.correction()
+  count = seen.sum(panel => panel.size)
+  if correction is :measured(_) and count < lens.min_dots_to_measure {
+    fail refusal(
+      file,
+      "measuring the lens's bend takes at least {lens.min_dots_to_measure} dots, but there are {count}: enter more, or give a known bend with --bend",
+    )
+  }
+
+  consensus.fit_panels(wall, seen, options.tolerance, correction) catch _ {
     fail refusal(file, "these dots don't look like the wall")
+  }
+}
+
+fn refuse_strong_bend(fitted: WallFit) {
+  if Bend.of(fitted.bend) is none {
+    fail Refusal {
+      message: "the lens's bend was measured as {fitted.bend}%, but only -10% to 10% can be corrected: check the dots and --photo, or give a known bend with --bend",
+    }
   }
 }
 
@@ -141,11 +174,14 @@ fn crop(options: CropOptions) -> u8 {
   }
 
   // Poor panels are named first, since they're the likely cause if the crops are then refused.
-  fits = fit_from_file(wall, dots_file, options.tolerance).panels
+  fitted = fit_from_file(wall, dots_file, options)
+  fits = fitted.panels
   poor_fits = report.poor_fits(wall, fits, options.tolerance)
   io.print_error(report.fit_table(wall, fits))
+  if report.bend_line(fitted.bend, options.correction()) is some(line) { io.print_error(line) }
   for line in poor_fits { io.print_error(line) }
 
+  refuse_strong_bend(fitted)
   write_crops(wall, placement.offsets(wall, fits, options.tolerance), options)
   if poor_fits.is_empty() { success } else { poor_fit }
 }

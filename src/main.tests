@@ -3,7 +3,7 @@ import json
 import vectors { vec2 }
 import server/scenarios { CommandResult, read_file, run_command, write_file }
 import ./wall { Bezels, Frame, PanelCount, Resolution }
-import ./photos { Hang, View, photograph }
+import ./photos { Hang, View, framed, photograph, read_by_eye, through_lens }
 import ./samples { sample_wall, sample_wall_json }
 
 fn with_tool(scene: fn()) {
@@ -330,6 +330,107 @@ test "a dots file that's unfinished or meaningless is refused" with scenarios {
     write_file("dots.csv", form.replace(",,", ",0,0"))
     expect run_command("crop wall.json dots.csv")
       == refused("dots.csv: these dots don't look like the wall")
+  })
+}
+
+// A 6000x4000 photo of the sample wall.
+fn bent_photo_of(hangs: [Hang], bend: F64, columns: Int = 2) -> List<dots.PanelDots> {
+  through_lens(framed(photo_of(hangs, columns), 0.9, vec2(0.5, -0.5)), bend)
+}
+
+test "the bend is reported after the table, and the fit and the crops are corrected"
+    with scenarios {
+  (bend, options, line) = each(
+    (-2.0, "", "-2.00% (measured)"),
+    (-0.004, "", "0.00% (measured)"),
+    (10.004, "", "10.00% (measured)"),
+    (-10.004, "", "-10.00% (measured)"),
+    (3.25, "--bend 3.25", "3.25% (given)"),
+    (-10.0, "--bend -10", "-10.00% (given)"),
+    (0.0, "--bend -0", "0.00% (given)"),
+  )
+  hangs = [Hang {}, Hang { tilt: 0.25, scale: 1.001, x: -3.2, y: 4.6 }, Hang {}, Hang {}]
+  with_tool(() => {
+    perfect = crop_from(photo_of(hangs))
+    expect crop_from(bent_photo_of(hangs, bend), "--photo 6000x4000 {options}") == CommandResult {
+      stdout: perfect.stdout,
+      stderr: perfect.stderr.replace(summary, "lens bend {line}\n{summary}"),
+    }
+  })
+}
+
+test "a bend that's given isn't measured, and one of 0 only adds its line" with scenarios {
+  with_tool(() => {
+    seen = read_by_eye(bent_photo_of(hung_true, each(0.5, -6.0)))
+    (plain, given) = (crop_from(seen), crop_from(seen, "--photo 6000x4000 --bend 0"))
+    line = "lens bend 0.00% (given)\n"
+    expect given.stderr.contains(line)
+    expect CommandResult { ..given, stderr: given.stderr.replace(line, "") } == plain
+  })
+}
+
+test "a measured bend that's out of range is refused, after any poor panel is named"
+    with scenarios {
+  (bend, text) = each((-12.0, "-12.00%"), (-10.006, "-10.01%"), (10.006, "10.01%"))
+  with_tool(() => {
+    write_file("crops.csv", "the last crops")
+    seen = bent_photo_of([Hang {}, Hang {}, Hang { tilt: 3.0 }, Hang {}], bend)
+    result = crop_from(seen, "--photo 6000x4000 -o crops.csv")
+    expect result.exit_code == 2
+      and result.stdout == ""
+      and read_file("crops.csv") == "the last crops"
+    expect poor_lines(result) == ["poor fit: r2c1: it's tilted by 3.00 degrees{put_in_line}"]
+    expect result.stderr.contains("bezelmap: the lens's bend was measured as {text}, but")
+  })
+}
+
+test "measuring a bend takes nine dots in all, and giving one doesn't" with scenarios {
+  with_tool(() => {
+    resize_wall(1, 2)
+    var seen = bent_photo_of([Hang {}, Hang {}], -4.5)
+    seen[0] = seen[0].filter(dot => dot.number is 1 | 3 | 7 | 9)
+    seen[1] = seen[1].filter(dot => dot.number is 1 | 3 | 5 | 7 | 9)
+    nine = crop_from(seen, "--photo 6000x4000")
+    expect nine.exit_code == 0 and nine.stderr.contains("lens bend -4.50% (measured)")
+    seen[1] = seen[1].filter(dot => dot.number != 5)
+    expect crop_from(seen, "--photo 6000x4000") == refused(
+      "dots.csv: measuring the lens's bend takes at least 9 dots, but there are 8: "
+        + "enter more, or give a known bend with --bend"
+    )
+    expect crop_from(seen, "--photo 6000x4000 --bend -4.5").stdout == nine.stdout
+  })
+}
+
+test "a dot that's outside the photo is refused, even if the bend is given" with scenarios {
+  with_tool(() => {
+    var seen = bent_photo_of(hung_true, 0.0)
+    seen[1][2].at.y = 4000.5
+    expect crop_from(seen, "--photo 6000x4000 {each("", "--bend 0")}")
+      == refused("dots.csv: line 13: dot 3 of r1c2 is outside the 6000x4000 photo")
+  })
+}
+
+test "--photo and --bend are refused if they're out of place or have a bad value" with scenarios {
+  with_tool(() => {
+    expect run_command("crop wall.json --photo 6000x4000")
+      == refused("--photo needs a dots file (see --help)")
+    seen = bent_photo_of(hung_true, 0.0)
+    expect crop_from(seen, "--bend 0") == refused("--bend needs --photo (see --help)")
+    for size in [
+      "6000", "6000x", "0x4000", "6000x1000001", "6000.5x4000", "6000x4000x1", "-1x4000",
+    ] {
+      expect crop_from(seen, "--photo {size}")
+        == refused("--photo must be WIDTHxHEIGHT, in whole pixels from 1 to 1,000,000 (see --help)")
+    }
+
+    for bend in ["10.01", "-10.01", "1.234", "2%", "nan"] {
+      result = crop_from(seen, "--photo 6000x4000 --bend {bend}")
+      expect result.exit_code == 2
+        and result.stdout == ""
+        and result.stderr.starts_with("bezelmap: --bend ")
+    }
+
+    expect crop_from(seen, "--photo 1000000x1000000 --bend 0").stdout == even_crops
   })
 }
 

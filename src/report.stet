@@ -3,6 +3,7 @@ import unicode
 import ./faults { Fault }
 import ./fit { PanelFit }
 import ./layout { Layout, NoLayout }
+import ./lens { BendPercent, Correction }
 import ./wall { Wall }
 
 pub fn crops_csv(wall: Wall, layout: Layout) -> Text {
@@ -36,6 +37,15 @@ pub fn fit_table(wall: Wall, fits: [PanelFit]) -> Text {
   }
 
   unicode.format_table(rows, [:left, :right, :right, :right, :right, :right]).trim_end()
+}
+
+// Returns none if the lens wasn't corrected for.
+pub fn bend_line(bend: BendPercent, correction: Correction) -> Text? {
+  match correction {
+    :uncorrected => none
+    :given(_, _) => "lens bend {bend}% (given)"
+    :measured(_) => "lens bend {bend}% (measured)"
+  }
 }
 
 fn describe(fault: Fault, fit: PanelFit) -> Text {
