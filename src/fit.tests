@@ -387,3 +387,15 @@ test "while the bend is measured, any one mistyped dot of nine is still picked o
     }
   }
 }
+
+test "a wall with more panels than the solver's sample has its bend measured, and a wrong panel named" {
+  wall = sample_wall(7, 7)
+  var hangs = hung_true(wall)
+  hangs[10] = Hang { tilt: 0.3, x: 3.0, y: -2.0 }
+  var seen =
+    through_lens(framed(photograph(wall, hangs, from_the_side), 0.9, vec2(-1.0, 0.5)), -7.5)
+  seen[48] = seen[0]
+  fitted = fit_panels(wall, seen, correction: :measured(photo_size))
+  expect fitted.bend == -7.5 and faults.is_set_aside(fitted.panels[48], wall.panel, 3.0)
+  for panel, fit in fitted.panels[..48] { expect_fit(fit, hangs[panel]) }
+}

@@ -4,6 +4,7 @@
 // off much of a panel's offset as perspective. Here the perspective comes only from the shape of
 // each panel's own dots, which doesn't depend on how the panel hangs. So does the lens's bend, when
 // it's measured.
+import random
 import vectors { Vec2, Vec4, vec2, vec4 }
 import extra/dual { Dual }
 import extra/space { Mat4 }
@@ -27,6 +28,9 @@ const settled_gain = 1e-12
 // A bend also has to gain less than this share of the cost, or leave the dots closer than this.
 const settled_share = 1e-6
 const exact_miss = 1e-9
+
+// This many panels give a good first guess at the bend of a wall that has more.
+const sample_size = 40
 
 pub data Solution { lens: Lens<F64>, camera: Camera<F64>, poses: List<Pose<F64>> }
 
@@ -303,6 +307,22 @@ fn solve_from_scratch(
   refined(Solution { lens, camera: scene.square_on(), poses }, panels, unknowns, noise)
 }
 
+fn starting_pose(camera: Camera<F64>, lens: Lens<F64>, sightings: [Sighting]) -> Pose<F64> {
+  // A dot on the horizon is left where it is, since this is only a place to start from.
+  straightened = scene.without_bend(sightings, lens)
+    .map(dot => Sighting { ..dot, in_photo: camera.straighten(dot.in_photo) else dot.in_photo })
+
+  scene.rough_pose(straightened)
+}
+
+// Finding a bend takes many steps, so a large wall takes most of them on a sample of its panels.
+fn solve_from_sample(panels: [List<Sighting>], lens: Lens<F64>, noise: F64) -> Solution {
+  var rng = random.new(1)  // The seed is fixed, so that the same dots always give the same fit.
+  guess = solve_from_scratch(rng.sample(panels, sample_size), lens, :everything, noise)
+  poses = panels.map(sightings => starting_pose(guess.camera, guess.lens, sightings))
+  refined(Solution { ..guess, poses }, panels, :everything, noise)
+}
+
 // With no other panel to hold it steady, the camera can bend to suit a mistyped corner, and settle
 // there. So the fit is started without each dot in turn, and one of those starts is clean.
 fn solve_lone_panel(
@@ -333,6 +353,10 @@ pub fn solve(
 ) -> Solution {
   // Any four dots of a lone panel fit exactly, so it takes six to tell which one is wrong.
   if panels is [only] and only.size >= 6 { return solve_lone_panel(only, lens, unknowns, noise) }
+  if unknowns == :everything and panels.size > sample_size {
+    return solve_from_sample(panels, lens, noise)
+  }
+
   solve_from_scratch(panels, lens, unknowns, noise)
 }
 
@@ -344,10 +368,6 @@ pub fn solve_pose(
   noise: F64,
   lens: Lens<F64> = lens.perfect,
 ) -> Pose<F64> {
-  // A dot on the horizon is left where it is, since this is only a place to start from.
-  straightened = scene.without_bend(sightings, lens)
-    .map(dot => Sighting { ..dot, in_photo: camera.straighten(dot.in_photo) else dot.in_photo })
-
-  start = Solution { lens, camera, poses: [scene.rough_pose(straightened)] }
+  start = Solution { lens, camera, poses: [starting_pose(camera, lens, sightings)] }
   refined(start, [sightings], :poses_only, noise).poses[0]
 }
