@@ -399,3 +399,16 @@ test "a wall with more panels than the solver's sample has its bend measured, an
   expect fitted.bend == -7.5 and faults.is_set_aside(fitted.panels[48], wall.panel, 3.0)
   for panel, fit in fitted.panels[..48] { expect_fit(fit, hangs[panel]) }
 }
+
+// From a start of no bend, these settle at 8.67% and -2.53%.
+test "a second bend that fits almost as well doesn't hide the true one" {
+  wall = sample_wall(15, 15)
+  (bend, view) = each(
+    (-10.0, View { side: 5.0, above: 15.0, roll: 35.0 }),
+    (10.0, View { side: -5.0, above: 15.0, roll: 75.0 }),
+  )
+  seen = framed(photograph(wall, hung_true(wall), view), 0.1, vec2(1.0, 1.0))
+  fitted = fit_panels(wall, through_lens(seen, bend), correction: :measured(photo_size))
+  expect F64(fitted.bend) == bend
+  for fit in fitted.panels { expect_fit(fit, Hang {}) }
+}

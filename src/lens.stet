@@ -30,7 +30,8 @@ pub fn PhotoSize.middle(self) -> Vec2<F64> { vec2(F64(@width), F64(@height)) / 2
 
 // A bend as it's given and reported. A barrel is negative.
 pub type BendPercent = Decimal(2)
-pub type Bend = BendPercent where -10 <= it <= 10
+pub const max_bend: BendPercent = 10
+pub type Bend = BendPercent where -max_bend <= it <= max_bend
 
 // The fewest dots, over the whole wall, that a bend may be measured from.
 pub const min_dots_to_measure = 9

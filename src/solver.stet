@@ -29,6 +29,9 @@ const settled_gain = 1e-12
 const settled_share = 1e-6
 const exact_miss = 1e-9
 
+// A fit that misses by less than this, with a panel about 1 in size, has no plainly wrong panel.
+const close_miss = 0.005
+
 // This many panels give a good first guess at the bend of a wall that has more.
 const sample_size = 40
 
@@ -315,10 +318,36 @@ fn starting_pose(camera: Camera<F64>, lens: Lens<F64>, sightings: [Sighting]) ->
   scene.rough_pose(straightened)
 }
 
+// Whether every panel fits closely, but for a stray dot or two.
+fn Solution.is_close(self, panels: [List<Sighting>]) -> Bool {
+  for panel, sightings in panels {
+    if not (median(@misses(panel, sightings)) < close_miss) { return false }
+  }
+
+  true
+}
+
+// For small panels far from the photo's middle, a second bend can fit almost as well as the true
+// one, and the solver can settle there. So a close fit is tried again from each end of the range. A
+// rival has to be plainly better, or reading noise would choose between them.
+fn solve_with_bend(panels: [List<Sighting>], unbent: Lens<F64>, noise: F64) -> Solution {
+  var best = solve_from_scratch(panels, unbent, :everything, noise)
+  if not best.is_close(panels) { return best }
+  for bend in [-lens.max_bend, lens.max_bend] {
+    start = lens.with_bend(bend, unbent.middle, unbent.radius)
+    rival = solve_from_scratch(panels, start, :everything, noise)
+    if cost(rival.all_misses(panels), noise) < cost(best.all_misses(panels), noise) / 2.0 {
+      best = rival
+    }
+  }
+
+  best
+}
+
 // Finding a bend takes many steps, so a large wall takes most of them on a sample of its panels.
 fn solve_from_sample(panels: [List<Sighting>], lens: Lens<F64>, noise: F64) -> Solution {
   var rng = random.new(1)  // The seed is fixed, so that the same dots always give the same fit.
-  guess = solve_from_scratch(rng.sample(panels, sample_size), lens, :everything, noise)
+  guess = solve_with_bend(rng.sample(panels, sample_size), lens, noise)
   poses = panels.map(sightings => starting_pose(guess.camera, guess.lens, sightings))
   refined(Solution { ..guess, poses }, panels, :everything, noise)
 }
@@ -353,11 +382,9 @@ pub fn solve(
 ) -> Solution {
   // Any four dots of a lone panel fit exactly, so it takes six to tell which one is wrong.
   if panels is [only] and only.size >= 6 { return solve_lone_panel(only, lens, unknowns, noise) }
-  if unknowns == :everything and panels.size > sample_size {
-    return solve_from_sample(panels, lens, noise)
-  }
-
-  solve_from_scratch(panels, lens, unknowns, noise)
+  if unknowns != :everything { return solve_from_scratch(panels, lens, unknowns, noise) }
+  if panels.size > sample_size { return solve_from_sample(panels, lens, noise) }
+  solve_with_bend(panels, lens, noise)
 }
 
 // Fits one more panel to a camera and a lens that are already known, and that its dots have no say
