@@ -72,6 +72,16 @@ claim before layout.filling_scale(wall, offsets) {
   }
 }
 
+// No rectangle is worked out from a bend that wasn't reported, or that's reported as out of range.
+claim before layout.plan(_, _, _) {
+  every consensus.fit_panels(_, _, _, correction) returned fitted {
+    correction is :uncorrected
+      or (-10 <= fitted.bend <= 10 and any report.bend_line(bend, how) returned some(line) {
+        bend == fitted.bend and how == correction and io.print_error(line) called
+      })
+  }
+}
+
 // Exit codes.
 const success: u8 = 0
 const poor_fit: u8 = 1
