@@ -50,3 +50,39 @@ test "$(grep -c '^poor fit' wrong_report)" = "$side"
 test "$(grep -c '^poor fit: r1c' wrong_report)" = "$side"
 other_rows() { awk '/^r[0-9]/ && !/^r1c/ { print $1, $3, $4 }' "$1"; }
 test "$(other_rows wrong_report)" = "$(other_rows report)"
+
+# Through a barrel of 6.5%, the rectangles are the same again, whether it's measured or given. The
+# wall is off to one side of the photo.
+width=$((side * 2400))
+height=$((side * 1600))
+through_lens() {
+  awk -F , -v OFS=, -v w="$width" -v h="$height" 'NR > 1 {
+    x = $3 - w / 2
+    y = $4 - h / 2
+    zoom = 1 - 0.065 * (x * x + y * y) / ((w * w + h * h) / 4)
+    $3 = sprintf("%.6f", w / 2 + x * zoom)
+    $4 = sprintf("%.6f", h / 2 + y * zoom)
+  } 1' "$1"
+}
+
+crop_bent() {
+  "$PROGRAM" crop wall.json bent.csv --scale 1 --photo "${width}x$height" "$@" \
+    > bent_crops.csv 2> bent_report
+}
+
+through_lens dots.csv > bent.csv
+crop_bent
+cmp crops.csv bent_crops.csv
+grep -qx 'lens bend -6.50% (measured)' bent_report
+crop_bent --bend -6.5
+cmp crops.csv bent_crops.csv
+
+# The wrong row has no say in the bend.
+through_lens wrong.csv > bent.csv
+code=0
+crop_bent || code=$?
+test "$code" = 1
+cmp crops.csv bent_crops.csv
+grep -qx 'lens bend -6.50% (measured)' bent_report
+test "$(grep -c '^poor fit' bent_report)" = "$side"
+test "$(grep -c '^poor fit: r1c' bent_report)" = "$side"

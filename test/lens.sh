@@ -1,0 +1,206 @@
+#!/bin/sh
+# Runs the owner's cases for a lens that bends straight lines through the built program.
+set -eu
+
+# wall SOURCE_WIDTH SOURCE_HEIGHT ROWS COLUMNS WIDTH HEIGHT PICTURE_MM LEFT_AND_TOP RIGHT_AND_BOTTOM
+wall() {
+  cat > wall.json <<END
+{
+  "source": {"width": $1, "height": $2},
+  "rows": $3,
+  "columns": $4,
+  "panel": {"width": $5, "height": $6},
+  "picture_width_mm": $7,
+  "bezel_mm": {"left": $8, "right": $9, "top": $8, "bottom": $9}
+}
+END
+}
+
+# Reads lines that each have a panel and some of its dots.
+dots() {
+  awk 'BEGIN { print "panel,dot,x,y" } { for (i = 2; i <= NF; i++) print $1 "," $i }' > dots.csv
+}
+
+# check EXIT_CODE TEXT_ON_STANDARD_ERROR OPTIONS..., with the rectangles on standard input
+check() {
+  expected_code=$1
+  text=$2
+  shift 2
+  code=0
+  "$PROGRAM" crop wall.json dots.csv "$@" < /dev/null > crops.csv 2> report || code=$?
+  diff - crops.csv
+  test "$code" = "$expected_code"
+  grep -qF -e "$text" report
+}
+
+# A barrel, seen from one side.
+wall 3840 2160 3 3 1920 1080 1209.6 2.3 1.2
+dots <<END
+r1c1 1,472.151,554.334 2,907.409,583.788 3,1331.679,613.542
+r1c1 4,458.266,790.177 5,896.460,816.567 6,1323.507,843.056
+r1c1 7,444.793,1029.202 8,885.779,1052.419 9,1315.475,1075.532
+r1c2 1,1611.034,633.679 2,2014.601,663.523 3,2404.854,693.224
+r1c2 4,1604.640,860.897 5,2010.696,887.221 6,2403.259,913.292
+r1c2 7,1598.306,1091.001 8,2006.743,1113.693 9,2401.517,1136.021
+r1c3 1,2662.578,711.954 2,3029.521,742.503 3,3382.324,772.595
+r1c3 4,2661.713,929.433 5,3030.690,956.240 6,3385.348,982.538
+r1c3 7,2660.632,1149.512 8,3031.559,1172.464 9,3387.995,1194.859
+r2c1 1,435.877,1193.539 2,878.676,1214.542 3,1310.098,1235.300
+r2c1 4,423.163,1437.417 5,868.494,1455.092 6,1302.332,1472.310
+r2c1 7,410.944,1683.865 8,858.640,1698.135 9,1294.743,1711.733
+r2c2 1,1594.036,1249.115 2,2004.027,1269.276 3,2400.246,1288.996
+r2c2 4,1587.825,1483.641 5,2000.000,1500.000 6,2398.253,1515.806
+r2c2 7,1581.698,1720.522 8,1995.933,1732.991 9,2396.106,1744.793
+r2c3 1,2659.436,1302.023 2,3031.657,1320.909 3,3389.255,1339.254
+r2c3 4,2658.726,1526.144 5,3032.719,1540.987 6,3391.933,1555.244
+r2c3 7,2657.793,1752.381 8,3033.463,1763.091 9,3394.205,1773.168
+r3c1 1,401.833,1857.073 2,851.567,1868.183 3,1289.617,1878.486
+r3c1 4,390.962,2107.544 5,842.748,2115.141 6,1282.783,2121.701
+r3c1 7,380.684,2359.838 8,834.327,2363.889 9,1276.173,2366.663
+r3c2 1,1577.584,1882.925 2,1993.145,1892.702 3,2394.558,1901.734
+r3c2 4,1571.625,2123.250 5,1989.020,2129.016 6,2392.151,2133.916
+r3c2 7,1565.780,2365.294 8,1984.867,2366.993 9,2389.586,2367.701
+r3c3 1,2660.221,1909.179 2,3036.861,1916.992 3,3398.476,1924.141
+r3c3 4,2658.913,2138.499 5,3037.057,2142.046 6,3400.043,2144.881
+r3c3 7,2657.367,2369.378 8,3036.906,2368.592 9,3401.165,2367.046
+END
+check 0 '-2.00%' --photo 4000x3000 <<END
+panel,x,y,width,height
+r1c1,3,0,1274,716
+r1c2,1281,0,1274,716
+r1c3,2561,0,1274,716
+r2c1,3,720,1274,716
+r2c2,1281,720,1274,716
+r2c3,2559,720,1274,716
+r3c1,3,1444,1274,716
+r3c2,1281,1440,1274,716
+r3c3,2563,1442,1274,716
+END
+
+# With the photo's width and height swapped, some of those dots are outside it.
+check 2 'r1c3' --photo 3000x4000 < /dev/null
+
+# A pincushion, with the wall mirrored and low in the photo.
+wall 2500 900 2 3 800 400 800 5 5
+dots <<END
+r1c1 1,529.437,3189.869 2,786.057,3193.413 3,1051.866,3197.913
+r1c1 4,541.272,3048.784 5,796.261,3049.770 6,1060.325,3051.510
+r1c1 7,552.763,2909.840 8,806.184,2908.343 9,1068.573,2907.405
+r1c2 1,1243.977,3201.699 2,1528.015,3208.125 3,1824.655,3215.893
+r1c2 4,1251.136,3053.229 5,1533.189,3056.488 6,1827.669,3060.807
+r1c2 7,1258.140,2907.121 8,1538.295,2907.312 9,1830.713,2908.291
+r1c3 1,2044.873,3224.476 2,2367.280,3235.040 3,2707.706,3247.516
+r1c3 4,2046.220,3066.699 5,2366.087,3073.232 6,2703.687,3081.271
+r1c3 7,2047.676,2911.580 8,2365.125,2914.216 9,2700.043,2917.969
+r2c1 1,559.406,2806.142 2,811.716,2801.356 3,1072.878,2796.933
+r2c1 4,569.695,2670.698 5,820.518,2663.567 6,1080.098,2656.616
+r2c1 7,579.686,2537.084 8,829.079,2527.663 9,1087.142,2518.247
+r2c2 1,1263.181,2801.393 2,1541.998,2799.392 3,1832.965,2797.985
+r2c2 4,1269.934,2659.045 5,1546.995,2654.125 6,1836.062,2649.545
+r2c2 7,1276.552,2518.685 8,1551.936,2510.921 9,1839.192,2503.252
+r2c3 1,2044.729,2797.397 2,2360.235,2797.192 3,2692.992,2797.823
+r2c3 4,2046.396,2646.566 5,2359.690,2642.672 6,2689.999,2639.253
+r2c3 7,2048.164,2497.946 8,2359.355,2490.466 9,2687.341,2483.113
+END
+check 0 '3.25%' --photo 3000x4000 --scale 1 <<END
+panel,x,y,width,height
+r1c1,39,43,800,400
+r1c2,849,43,800,400
+r1c3,1663,41,800,400
+r2c1,36,458,800,400
+r2c2,849,453,800,400
+r2c3,1659,453,800,400
+END
+
+# A mistyped dot and a wrong panel have no say in the bend.
+wall 2500 1300 3 3 800 400 800 5 5
+dots <<END
+r1c1 1,401.681,708.393 2,835.305,704.226 3,1270.256,702.855
+r1c1 4,403.350,926.274 5,836.644,921.867 6,1271.143,919.477
+r1c1 7,406.352,1143.999 8,838.920,1139.299 9,1272.599,1135.858
+r1c2 1,1573.022,703.434 2,2000.000,706.296 3,2417.245,711.370
+r1c2 4,1573.552,918.923 5,2000.000,919.622 6,2416.731,921.955
+r1c2 7,1574.408,1134.159 8,2000.000,1132.691 9,2415.912,1132.291
+r1c3 1,2709.874,716.289 2,3103.362,724.744 3,3479.674,734.943
+r1c3 4,2709.018,924.576 5,3102.099,929.435 6,3478.104,935.614
+r1c3 7,2707.653,1132.628 8,3100.057,1133.919 9,3475.500,1136.115
+r2c1 1,403.738,1307.654 2,835.459,1302.702 3,1268.301,1298.450
+r2c1 4,408.988,1523.798 5,929.320,1518.520 6,1270.726,1513.215
+r2c1 7,415.454,1738.338 8,844.038,1732.735 9,1273.673,1726.393
+r2c2 1,1575.236,1291.550 2,2000.000,1288.500 3,2415.125,1286.111
+r2c2 4,1576.632,1505.186 5,2000.000,1500.000 6,2413.803,1494.931
+r2c2 7,1578.324,1717.265 8,2000.000,1709.984 9,2412.203,1702.286
+r2c3 1,2701.011,1284.810 2,3092.960,1283.503 3,3468.073,1282.801
+r2c3 4,2698.816,1491.440 5,3089.636,1486.653 6,3463.765,1482.070
+r2c3 7,2696.158,1696.646 8,3085.601,1688.445 9,3458.511,1680.054
+r3c1 1,426.455,1890.058 2,853.623,1884.217 3,1281.781,1877.140
+r3c1 4,434.881,2100.738 5,859.711,2094.605 6,1285.551,2086.550
+r3c1 7,444.409,2308.554 8,866.576,2302.175 9,1289.793,2293.201
+r3c2 1,1579.748,1871.545 2,2000.000,1862.761 3,2410.859,1853.176
+r3c2 4,1581.933,2079.899 5,2000.000,2069.122 6,2408.799,2057.028
+r3c2 7,1584.388,2285.542 8,2000.000,2272.851 9,2406.485,2258.334
+r3c3 1,1991.284,2096.061 2,2379.666,2085.409 3,2751.655,2074.281
+r3c3 4,1987.870,2297.877 5,2374.461,2283.957 6,2744.843,2269.177
+r3c3 7,1984.034,2497.213 8,2368.606,2480.122 9,2737.166,2461.792
+END
+check 1 'r3c3:' --photo 4000x3000 --scale 1 <<END
+panel,x,y,width,height
+r1c1,39,40,800,400
+r1c2,849,40,800,400
+r1c3,1665,40,800,400
+r2c1,35,453,800,400
+r2c2,849,450,800,400
+r2c3,1661,450,800,400
+r3c1,39,860,800,400
+r3c2,849,860,800,400
+r3c3,1661,860,800,400
+END
+
+# Eight dots are enough for a bend that's given.
+wall 1700 500 1 2 800 400 800 5 5
+dots <<END
+r1c1 1,465.827,1160.238 3,1782.393,1175.866 7,468.054,1820.994 9,1773.108,1819.033
+r1c2 1,2239.893,1187.498 3,3413.610,1210.766 7,2226.837,1820.632 9,3392.122,1809.322
+END
+check 0 '-4.50%' --photo 4000x3000 --bend -4.5 --scale 1 <<END
+panel,x,y,width,height
+r1c1,41,49,800,400
+r1c2,858,51,800,400
+END
+
+# They're too few to measure one.
+check 2 '--bend' --photo 4000x3000 --scale 1 < /dev/null
+
+# This bend is too strong.
+wall 1700 900 2 2 800 400 800 5 5
+dots <<END
+r1c1 1,523.916,761.666 2,1132.743,741.925 3,1774.321,736.159
+r1c1 4,515.925,1074.201 5,1128.579,1061.822 6,1773.308,1057.367
+r1c1 7,514.766,1390.648 8,1128.208,1385.311 9,1773.245,1381.972
+r1c2 1,2223.993,739.813 2,2843.244,755.193 3,3410.366,781.622
+r1c2 4,2224.984,1058.642 5,2847.056,1066.317 6,3417.198,1080.411
+r1c2 7,2225.045,1380.801 8,2847.396,1380.760 9,3418.172,1382.598
+r2c1 1,518.143,1622.674 2,1130.282,1622.381 3,1773.788,1619.817
+r2c1 4,528.353,1935.710 5,1136.224,1942.243 6,1775.309,1940.783
+r2c1 7,544.856,2241.186 8,1145.663,2254.606 9,1777.708,2254.413
+r2c2 1,2224.515,1616.862 2,2845.496,1611.230 3,3415.259,1604.200
+r2c2 4,2223.028,1935.478 5,2840.050,1922.403 6,3406.465,1903.532
+r2c2 7,2220.682,2246.930 8,2831.395,2226.728 9,3392.254,2196.403
+END
+check 2 '-12.00%' --photo 4000x3000 --scale 1 < /dev/null
+
+# With no panel to count in its column, a panel that's set aside gets the whole wall's median.
+wall 1700 500 1 2 800 400 800 5 5
+dots <<END
+r1c1 1,200.000,150.000 2,500.000,150.000 3,800.000,150.000
+r1c1 4,200.000,300.000 5,500.000,300.000 6,800.000,300.000
+r1c1 7,200.000,450.000 8,500.000,450.000 9,800.000,450.000
+r1c2 1,990.000,350.000 2,1290.000,350.000 3,1590.000,350.000
+r1c2 4,990.000,500.000 5,1290.000,500.000 6,1590.000,500.000
+r1c2 7,990.000,650.000 8,1290.000,650.000 9,1590.000,650.000
+END
+check 1 'r1c2:' --scale 1 <<END
+panel,x,y,width,height
+r1c1,45,50,800,400
+r1c2,855,50,800,400
+END
