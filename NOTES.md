@@ -4,6 +4,7 @@
 1. **Do the dots of a panel that's left out count towards the nine that measuring a bend needs?**
    Decided: yes, since the ticket says "in all", and refusing would let one wrong panel spoil the
    others. So on a 1 by 3 wall with four dots each and one wrong panel, the bend comes from eight.
+   But four dots suit any bend, so a wall of two is refused if only a panel with four is left.
 
 ## Rules that must always hold
 1. No source pixel is shown on two panels.
@@ -33,7 +34,7 @@
   bezel widths. The photo finds seams that are wider than that.
 - A measured bend is used in full, and rounded to two decimal places only to report it and to check
   its range. So giving it back with `--bend` can change the table a little.
-- When a measured bend is refused, the table, the bend and the poor fits are still printed first.
+- When a bend is refused after the fit, the table and the poor fits are still printed first.
 - Tilt, scale and offset are measured against the wall's median panel, since a photo has no level or
   ruler. So a single panel always fits as true, and of two that disagree, either or both may get the
   blame. They share a difference in tilt or size, so neither is named until it's twice the limit.

@@ -27,7 +27,8 @@ pub data PanelFit {
 
 pub data WallFit {
   panels: List<PanelFit>,
-  bend: BendPercent,  // of the lens that they were fitted through, to two decimal places
+  bend: BendPercent,    // of the lens that they were fitted through, to two decimal places
+  is_bend_known: Bool,  // false if it was measured from dots that any bend would suit
 }
 
 // The dots aren't a picture of this wall, as when they're all at one point.
@@ -185,5 +186,9 @@ pub fn measure(
   })
 
   bend = BendPercent.from_float(solution.lens.bend() * 100.0, :half_up) else fail NoFit {}
-  WallFit { panels: fits, bend }
+
+  // Some camera fits any four dots exactly, through any lens.
+  is_bend_known =
+    unknowns != :everything or witnesses.sum(panel => seen[panel].size) > dots.min_dots
+  WallFit { panels: fits, bend, is_bend_known }
 }

@@ -134,7 +134,13 @@ fn fit_from_file(wall: Wall, file: cli.File, options: CropOptions) -> WallFit {
   }
 }
 
-fn refuse_strong_bend(fitted: WallFit) {
+fn refuse_unusable_bend(fitted: WallFit) {
+  if not fitted.is_bend_known {
+    fail Refusal {
+      message: "too few dots fit to measure the lens's bend: check the dots, or give a known bend with --bend",
+    }
+  }
+
   if Bend.of(fitted.bend) is none {
     fail Refusal {
       message: "the lens's bend was measured as {fitted.bend}%, but only -10% to 10% can be corrected: check the dots and --photo, or give a known bend with --bend",
@@ -188,10 +194,13 @@ fn crop(options: CropOptions) -> u8 {
   fits = fitted.panels
   poor_fits = report.poor_fits(wall, fits, options.tolerance)
   io.print_error(report.fit_table(wall, fits))
-  if report.bend_line(fitted.bend, options.correction()) is some(line) { io.print_error(line) }
+  if fitted.is_bend_known and report.bend_line(fitted.bend, options.correction()) is some(line) {
+    io.print_error(line)
+  }
+
   for line in poor_fits { io.print_error(line) }
 
-  refuse_strong_bend(fitted)
+  refuse_unusable_bend(fitted)
   write_crops(wall, placement.offsets(wall, fits, options.tolerance), options)
   if poor_fits.is_empty() { success } else { poor_fit }
 }

@@ -401,6 +401,24 @@ test "measuring a bend takes nine dots in all, and giving one doesn't" with scen
   })
 }
 
+test "no bend is made up from four dots, when a wall's other panel doesn't fit" with scenarios {
+  with_tool(() => {
+    resize_wall(1, 2)
+    var seen = bent_photo_of([Hang {}, Hang {}], -4.5)
+    right = seen[1]
+    seen[1] = right.map(dot => dots.Dot { ..dot, at: right[dot.number % 9].at })
+    seen[0] = seen[0].filter(dot => dot.number is 1 | 3 | 5 | 7 | 9)
+    five = crop_from(seen, "--photo 6000x4000")
+    expect five.exit_code == 1 and five.stderr.contains("lens bend -4.50% (measured)")
+    seen[0] = seen[0].filter(dot => dot.number != 5)
+    four = crop_from(seen, "--photo 6000x4000")
+    expect four.exit_code == 2 and four.stdout == "" and not four.stderr.contains("(measured)")
+    expect poor_lines(four) is [line] and line.starts_with("poor fit: r1c2: ")
+    expect four.stderr.ends_with("give a known bend with --bend\n")
+    expect crop_from(seen, "--photo 6000x4000 --bend -4.5").stdout == five.stdout
+  })
+}
+
 test "a dot that's outside the photo is refused, even if the bend is given" with scenarios {
   with_tool(() => {
     var seen = bent_photo_of(hung_true, 0.0)
