@@ -388,7 +388,7 @@ test "while the bend is measured, any one mistyped dot of nine is still picked o
   }
 }
 
-test "a wall with more panels than the solver's sample has its bend measured, and a wrong panel named" {
+test "on a wall with more panels than the solver's sample, a wrong one has no say in the bend" {
   wall = sample_wall(7, 7)
   var hangs = hung_true(wall)
   hangs[10] = Hang { tilt: 0.3, x: 3.0, y: -2.0 }
@@ -411,4 +411,23 @@ test "a second bend that fits almost as well doesn't hide the true one" {
   fitted = fit_panels(wall, through_lens(seen, bend), correction: :measured(photo_size))
   expect F64(fitted.bend) == bend
   for fit in fitted.panels { expect_fit(fit, Hang {}) }
+}
+
+test "any dots inside a photo are fitted through a lens or refused, without a panic" (
+  points: [(u16, u16); 10],
+  bend: Bend?,
+) {
+  shrink = each(1.0, 1e-300)
+  seen: List<PanelDots> = List.filled_by(2, panel => List.filled_by(5, index => {
+    (x, y) = points[panel * 5 + index]
+    Dot { number: 2 * index + 1, at: vec2(F64(x % 6001), F64(y % 4001)) * shrink }
+  }))
+
+  correction: Correction = if bend is some(known) {
+    :given(photo_size, known)
+  } else {
+    :measured(photo_size)
+  }
+
+  _ = fit_panels(sample_wall(1, 2), seen, correction: correction) catch NoFit(_) { return }
 }

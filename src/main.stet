@@ -125,7 +125,8 @@ fn fit_from_file(wall: Wall, file: cli.File, options: CropOptions) -> WallFit {
   if correction is :measured(_) and count < lens.min_dots_to_measure {
     fail refusal(
       file,
-      "measuring the lens's bend takes at least {lens.min_dots_to_measure} dots, but there are {count}: enter more, or give a known bend with --bend",
+      "measuring the lens's bend takes at least {lens.min_dots_to_measure} dots, "
+        + "but there are {count}: enter more, or give a known bend with --bend",
     )
   }
 
@@ -137,13 +138,15 @@ fn fit_from_file(wall: Wall, file: cli.File, options: CropOptions) -> WallFit {
 fn refuse_unusable_bend(fitted: WallFit) {
   if not fitted.is_bend_known {
     fail Refusal {
-      message: "too few dots fit to measure the lens's bend: check the dots, or give a known bend with --bend",
+      message: "too few dots fit to measure the lens's bend: "
+        + "check the dots, or give a known bend with --bend",
     }
   }
 
   if Bend.of(fitted.bend) is none {
     fail Refusal {
-      message: "the lens's bend was measured as {fitted.bend}%, but only -10% to 10% can be corrected: check the dots and --photo, or give a known bend with --bend",
+      message: "the lens's bend was measured as {fitted.bend}%, but only -10% to 10% can be "
+        + "corrected: check the dots and --photo, or give a known bend with --bend",
     }
   }
 }
