@@ -1,19 +1,20 @@
 # Notes
 
 ## Open questions for the owner
-1. **Do the dots of a panel that's left out count towards the nine that measuring a bend needs?**
-   Decided: yes, since the ticket says "in all", and refusing would let one wrong panel spoil the
-   others. So on a 1 by 3 wall with four dots each and one wrong panel, the bend comes from eight.
-   But four dots suit any bend, so a wall of two is refused if only a panel with four is left.
+1. **What if a nudge would put a rectangle outside the source, or over another?** The ticket
+   doesn't say. Decided: rules 1 and 2 stand, and rule 11 forbids a shorter move, so it's refused
+   with exit code 2 and the panels are named. A wall that fills its source has little or no room at
+   its edges, so an outward nudge there needs a smaller `--scale`.
 
 ## Rules that must always hold
 1. No source pixel is shown on two panels.
 2. Every rectangle lies inside the source frame.
 3. Every rectangle is its panel's native width and height times the scale, to the nearest pixel.
 4. Rounding moves a fitted edge by at most half a pixel. For a panel that's set aside, the offsets
-   that put it in line stand in for its fitted ones, here and in rule 5.
+   that put it in line stand in for its fitted ones, here and in rule 5. A nudge comes after the
+   rounding.
 5. The gap between neighbours is the bezel width to the nearest pixel, and differs from that only by
-   how far the panels were found to hang out of place.
+   how far the panels were found to hang out of place, and by their nudges.
 6. A panel whose dots don't fit is named, and doesn't spoil the fit of the others, through a bent
    lens too.
 7. Where the dots of a panel that's set aside would put it is used for no rectangle, and not for the
@@ -23,17 +24,22 @@
    -10% to 10% gives the fit that a perfect lens would, to a tenth of a panel pixel.
 10. No rectangle is worked out from a bend that isn't reported, or that's reported as outside that
     range.
+11. Whenever rectangles are written, each is the one that it would be without `--nudge`, moved by
+    exactly its own nudge, and the exit code is the same.
+12. A wall that's refused without `--nudge` is refused with it too.
 
 ## Other rules
 - When a panel hangs out of place and isn't set aside, the picture wins over the gap. Its rectangle
   follows it, so the gap is the rounded bezel width plus the whole pixels by which the two panels
-  were moved apart. Without a dots file, every gap is exactly the rounded bezel width.
+  were moved apart. Without a dots file or a nudge, every gap is exactly the rounded bezel width.
 - A fitted edge is the panel's place in the grid of rounded sizes and rounded gaps, plus its fitted
   offset. So edges may drift from their true places along a row, but there's no step at a seam.
 - A wall is one model of panel, with square pixels, so there is one resolution and one set of four
   bezel widths. The photo finds seams that are wider than that.
 - A measured bend is used in full, and rounded to two decimal places only to report it and to check
   its range. So giving it back with `--bend` can change the table a little.
+- The nine dots that measuring a bend needs include those of a panel that's then left out. So on a
+  1 by 3 wall with four dots each and one wrong panel, the bend comes from eight.
 - When a bend is refused after the fit, the table and the poor fits are still printed first.
 - Tilt, scale and offset are measured against the wall's median panel, since a photo has no level or
   ruler. So a single panel always fits as true, and of two that disagree, either or both may get the
@@ -47,6 +53,9 @@
 - If rectangles would share pixels, the wall is refused, and no edge is moved by more than half a
   pixel to make room. That holds even if a photo's noise is the cause, as it can be with thin bezels
   or none, so use the even grid there.
+- A nudge's panel may be written in capitals, as in the dots file, so R1C2 and r1c2 are the same one.
+- A nudge for an unknown or repeated panel is refused before the dots are read. One that has no room
+  is refused after the table and the poor fits, with no `scale` or `nudged` line.
 - The photo may be turned or mirrored, so y may be measured up or down.
 - `pattern` replaces its pictures, but never a dots.csv. `crop` refuses to write over its inputs.
 - A wall has at most 256 rows and 256 columns. The other ranges, all far beyond real hardware, are
