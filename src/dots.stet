@@ -54,9 +54,7 @@ fn Row.position(self, line: Int, photo: PhotoSize?) -> Vec2<F64>? {
 
 // Returns each panel's dots. Panels and dots are in reading order, whatever the file's order.
 pub fn parse(wall: Wall, text: Str, photo: PhotoSize? = none) -> List<PanelDots> {
-  var panels_by_name = Map<Text, Int>()
-  for panel in 0..wall.panel_count() { panels_by_name[wall.panel_name(panel)] = panel }
-
+  panels_by_name = wall.panels_by_name()
   var seen = List.filled(wall.panel_count(), List<Dot>()), reader = csv.named_reader(text, ',')
   reader.rename_columns(name => name.trim().lower_ascii())
   while reader.next() {

@@ -35,3 +35,9 @@ pub fn Wall.column_of(self, panel: Int) -> Int { panel % @columns }
 
 // The name that the installer sees, such as r1c2 for the second panel of the top row.
 pub fn Wall.panel_name(self, panel: Int) -> Text { "r{@row_of(panel) + 1}c{@column_of(panel) + 1}" }
+
+pub fn Wall.panels_by_name(self) -> Map<Text, Int> {
+  var panels = Map<Text, Int>()
+  for panel in 0..@panel_count() { panels[@panel_name(panel)] = panel }
+  panels
+}
