@@ -135,7 +135,7 @@ fn bounds(rects: [Rect]) -> Rect {
 
 fn Rect.fits_in(self, frame: Frame) -> Bool { @width <= frame.width and @height <= frame.height }
 
-fn Rect.overlaps(self, other: Rect) -> Bool {
+pub fn Rect.overlaps(self, other: Rect) -> Bool {
   @x < other.x + other.width
     and other.x < @x + @width
     and @y < other.y + other.height

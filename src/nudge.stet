@@ -1,5 +1,6 @@
 // Moves single panels' rectangles by hand, once the wall has been laid out.
-import ./wall { Wall }
+import ./layout { Rect }
+import ./wall { Frame, Wall }
 
 // In source pixels, whatever the scale.
 pub type Step = Int where -1000 <= it <= 1000
@@ -44,4 +45,36 @@ pub fn by_panel(wall: Wall, nudges: [Nudge]) -> List<Move?> {
   }
 
   moves
+}
+
+pub type NoRoom =
+  | outside(panel: Int)               // a panel that would reach past the source's edge
+  | overlap(first: Int, second: Int)  // two panels that would share source pixels
+
+fn moved(crop: Rect, move: Move?) -> Rect {
+  steps = move else return crop
+  Rect { ..crop, x: crop.x + steps.right, y: crop.y + steps.down }
+}
+
+fn is_within(crop: Rect, source: Frame) -> Bool {
+  0 <= crop.x <= source.width - crop.width and 0 <= crop.y <= source.height - crop.height
+}
+
+// Moves the crops of a layout. They all move before any is checked, so one may take the room that
+// another leaves. Those that stay are already inside the source, and apart from each other.
+pub fn apply(crops: [Rect], moves: [Move?], source: Frame) -> List<Rect> {
+  require moves.size == crops.size
+
+  nudged = List.filled_by(crops.size, panel => moved(crops[panel], moves[panel]))
+  for panel, crop in nudged {
+    if moves[panel] is none { continue }
+    if not is_within(crop, source) { fail NoRoom.outside(panel) }
+    for other, other_crop in nudged {
+      if other != panel and crop.overlaps(other_crop) {
+        fail NoRoom.overlap(min(panel, other), max(panel, other))
+      }
+    }
+  }
+
+  nudged
 }
