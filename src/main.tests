@@ -163,7 +163,7 @@ test "a crooked panel is measured, and its crop follows it" with scenarios {
 }
 
 type Count = Int where 2 <= it <= 3
-type Nudge = Int where -9 <= it <= 9
+type Drift = Int where -9 <= it <= 9
 
 // The sample wall's crops at a scale of 1, if its panels are moved by these whole pixels.
 fn centred_crops(moves: [(Int, Int)], columns: Int) -> Text {
@@ -194,8 +194,8 @@ test "what's printed for any wall is the centred grid, with a shifted panel's cr
   rows: Count,
   columns: Count,
   which: u8,
-  right: Nudge,
-  down: Nudge,
+  right: Drift,
+  down: Drift,
 ) with scenarios {
   shifted = Int(which) % (rows * columns)
   hangs = List.filled_by(rows * columns, panel => {
@@ -212,19 +212,19 @@ test "what's printed for any wall is the centred grid, with a shifted panel's cr
 }
 
 type Trouble = far_right | far_up | tilted | zoomed | two_stray_dots | stray_dot_of_four
-type SmallNudge = Int where -4 <= it <= 4
+type SmallDrift = Int where -4 <= it <= 4
 type Distance = Int where -3000 <= it <= 3000
 
 test "whatever is wrong with a panel, and wherever it seems to be, it's put in line with the rest" (
   rows: Count,
   columns: Count,
-  nudges: [(SmallNudge, SmallNudge); 9],
+  drifts: [(SmallDrift, SmallDrift); 9],
   which: u8,
   trouble: Trouble,
   distance: Distance,
 ) with scenarios {
   wrong = Int(which) % (rows * columns)
-  var moves: List<(Int, Int)> = nudges[..rows * columns].map(((x, y)) => (Int(x), Int(y)))
+  var moves: List<(Int, Int)> = drifts[..rows * columns].map(((x, y)) => (Int(x), Int(y)))
   var hangs = moves.map(((x, y)) => Hang { x: F64(x), y: F64(y) })
   (near, far) = (F64(distance) / 100.0, F64(distance) + if distance < 0 { -120.0 } else { 120.0 })
   hangs[wrong] = match trouble {
