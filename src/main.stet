@@ -8,6 +8,7 @@ import ./faults
 import ./fit { WallFit }
 import ./layout { Offset, Scale }
 import ./lens { Bend, Correction, PhotoSize }
+import ./nudge { Move, Nudge }
 import ./pattern
 import ./placement
 import ./report
@@ -27,8 +28,10 @@ data CropOptions {
   tolerance: Tolerance = faults.default_tolerance,
   // the uncropped photo's size in pixels, to measure the lens's bend and correct for it
   photo: PhotoSize?,
-  bend: Bend?,     // the lens's known bend, negative for a barrel (default: measure it)
-  scale: Scale?,   // source pixels for each panel pixel (default: fill the source)
+  bend: Bend?,    // the lens's known bend, negative for a barrel (default: measure it)
+  scale: Scale?,  // source pixels for each panel pixel (default: fill the source)
+  // move a panel's rectangle by whole source pixels, as in r1c2:3,-2 (once for each panel)
+  nudges: List<Nudge>,
   out: cli.File?,  // write the rectangles to this file, and not to standard output
 }
   where photo is none or dots is not none, "--photo needs a dots file",
@@ -44,13 +47,17 @@ CropOptions is cli.Cli {
   tolerance as "--tolerance PX",
   photo as "--photo WIDTHxHEIGHT",
   bend as "--bend PERCENT",
+  nudges as "--nudge PANEL:RIGHT,DOWN",
   out as "-o --out"
 }
 
-// The rectangles that are written are a layout that `plan` gave for that wall, so its claims apply.
+// The rectangles that are written are a layout that `plan` gave for that wall, after `apply` has
+// nudged it, so the claims of both apply.
 claim before report.crops_csv(listed_wall, listed) {
   any layout.plan(planned_wall, _, _) returned planned {
-    planned_wall == listed_wall and planned == listed
+    planned_wall == listed_wall and any nudge.apply(crops, _, source) returned nudged {
+      crops == planned.crops and source == listed_wall.source and nudged == listed
+    }
   }
 }
 
@@ -158,14 +165,30 @@ fn refuse_to_overwrite(input: cli.File?, out: cli.File?) {
   }
 }
 
-fn write_crops(wall: Wall, offsets: [Offset], options: CropOptions) {
+fn moves_for(wall: Wall, nudges: [Nudge]) -> List<Move?> {
+  nudge.by_panel(wall, nudges) catch e {
+    fail Refusal {
+      message: match e {
+        :unknown(name) => "--nudge: this wall has no panel \"{name}\""
+        :repeated(name) => "--nudge: {name} is given twice"
+      },
+    }
+  }
+}
+
+fn write_crops(wall: Wall, offsets: [Offset], moves: [Move?], options: CropOptions) {
   scale = options.scale else layout.filling_scale(wall, offsets)
   planned = layout.plan(wall, offsets, scale) catch e {
     fail Refusal { message: report.explain(wall, e) }
   }
 
-  io.save_or_print(options.out?.path(), add => add(report.crops_csv(wall, planned)))
+  crops = nudge.apply(planned.crops, moves, wall.source) catch e {
+    fail Refusal { message: report.explain_no_room(wall, e) }
+  }
+
+  io.save_or_print(options.out?.path(), add => add(report.crops_csv(wall, crops)))
   io.print_error(report.layout_summary(planned))
+  for line in report.nudge_lines(wall, moves) { io.print_error(line) }
 }
 
 // Returns the exit code.
@@ -187,8 +210,9 @@ fn crop(options: CropOptions) -> u8 {
   refuse_to_overwrite(options.wall, options.out)
   refuse_to_overwrite(options.dots, options.out)
   wall = read_wall(options.wall)
+  moves = moves_for(wall, options.nudges)
   dots_file = options.dots else {
-    write_crops(wall, List.filled(wall.panel_count(), Offset {}), options)
+    write_crops(wall, List.filled(wall.panel_count(), Offset {}), moves, options)
     return success
   }
 
@@ -204,7 +228,7 @@ fn crop(options: CropOptions) -> u8 {
   for line in poor_fits { io.print_error(line) }
 
   refuse_unusable_bend(fitted)
-  write_crops(wall, placement.offsets(wall, fits, options.tolerance), options)
+  write_crops(wall, placement.offsets(wall, fits, options.tolerance), moves, options)
   if poor_fits.is_empty() { success } else { poor_fit }
 }
 

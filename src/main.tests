@@ -452,6 +452,63 @@ test "--photo and --bend are refused if they're out of place or have a bad value
   })
 }
 
+test "nudges move just their own crops, and are listed in reading order after the scale"
+    with scenarios {
+  nudges = "--nudge R2C2:+1000,+4 --nudge r1c2:0,-0 --nudge=r1c1:-7,-1000"
+  crops =
+    even_crops.replace("r1c1,1915,1072", "r1c1,1908,72").replace("r2c2,3845,2167", "r2c2,4845,2171")
+  stderr = "{summary}nudged r1c1 by -7,-1000\nnudged r1c2 by 0,0\nnudged r2c2 by 1000,4\n"
+  with_tool(() => {
+    expect run_command("crop wall.json --scale 1 {nudges}")
+      == CommandResult { stdout: crops, stderr }
+    expect run_command("crop {nudges} wall.json --scale 1 -o crops.csv") == CommandResult { stderr }
+    expect read_file("crops.csv") == crops
+  })
+}
+
+test "a nudge that's wrong or has no room is refused, and the last crops are kept" with scenarios {
+  bad_form = "--nudge must be PANEL:RIGHT,DOWN, such as r1c2:3,-2, "
+    + "in whole pixels from -1000 to 1000 (see --help)"
+  (nudges, message) = each(
+    ("r1c2:1.5,0", bad_form),
+    ("r1c2:0,1001", bad_form),
+    ("r3c1:0,0", `--nudge: this wall has no panel "r3c1"`),
+    ("r2c1:1,0 --nudge r1c1:0,1 --nudge R2C1:1,0", "--nudge: r2c1 is given twice"),
+    (
+      "r1c2:0,-1",
+      "r1c2 would be nudged outside the source: nudge it less, or make room with a smaller --scale",
+    ),
+    (
+      "r2c2:-22,0",
+      "r2c1 and r2c2 would show the same pixels once nudged: nudge less, or move them both",
+    ),
+  )
+  with_tool(() => {
+    write_file("crops.csv", even_crops)
+    expect run_command("crop wall.json --nudge {nudges} {each("", "-o crops.csv")}")
+      == refused(message)
+    expect read_file("crops.csv") == even_crops
+  })
+}
+
+test "a nudge doesn't save a wall that's refused without it" with scenarios {
+  with_tool(() => {
+    seen = photo_of([Hang {}, Hang { x: -12.0 }, Hang {}, Hang {}])
+    expect crop_from(seen).exit_code == 2
+    expect crop_from(seen, "--nudge r1c2:12,0") == crop_from(seen)
+  })
+}
+
+test "a poor fit is still named when a nudge has no room" with scenarios {
+  with_tool(() => {
+    seen = photo_of([Hang {}, Hang { tilt: 3.0 }, Hang {}, Hang {}])
+    refusal = "bezelmap: r1c1 and r1c2 would show the same pixels once nudged: "
+      + "nudge less, or move them both\n"
+    expect crop_from(seen, "--nudge r1c2:-11,0")
+      == CommandResult { exit_code: 2, stderr: crop_from(seen).stderr.replace(summary, refusal) }
+  })
+}
+
 // The rest are walls of 800 by 400 panels with 10-pixel seams, seen square on and at full size.
 
 fn square_on(hangs: [Hang], columns: Int) -> List<dots.PanelDots> {

@@ -2,13 +2,14 @@
 import unicode
 import ./faults { Fault }
 import ./fit { PanelFit }
-import ./layout { Layout, NoLayout }
+import ./layout { Layout, NoLayout, Rect }
 import ./lens { BendPercent, Correction }
+import ./nudge { Move, NoRoom }
 import ./wall { Wall }
 
-pub fn crops_csv(wall: Wall, layout: Layout) -> Text {
+pub fn crops_csv(wall: Wall, crops: [Rect]) -> Text {
   var csv = "panel,x,y,width,height\n"
-  for panel, crop in layout.crops {
+  for panel, crop in crops {
     csv.add("{wall.panel_name(panel)},{crop.x},{crop.y},{crop.width},{crop.height}\n")
   }
 
@@ -82,6 +83,16 @@ pub fn layout_summary(layout: Layout) -> Text {
     + "bezels hide {grid.gap_x} px between columns and {grid.gap_y} px between rows"
 }
 
+// Returns a line for each panel that has a nudge.
+pub fn nudge_lines(wall: Wall, moves: [Move?]) -> List<Text> {
+  var lines = List<Text>()
+  for panel, move in moves {
+    if move is some(steps) { lines.push("nudged {wall.panel_name(panel)} by {steps}") }
+  }
+
+  lines
+}
+
 pub fn explain(wall: Wall, problem: NoLayout) -> Text {
   match problem {
     :empty_crops => "the scale or the source is too small to give each panel a pixel"
@@ -89,5 +100,14 @@ pub fn explain(wall: Wall, problem: NoLayout) -> Text {
       + "but it's {wall.source.width}x{wall.source.height}"
     :overlap(first, second) => "{wall.panel_name(first)} and {wall.panel_name(second)} would "
       + "show the same pixels: check their dots, or leave out the dots file for an even grid"
+  }
+}
+
+pub fn explain_no_room(wall: Wall, problem: NoRoom) -> Text {
+  match problem {
+    :outside(panel) => "{wall.panel_name(panel)} would be nudged outside the source: "
+      + "nudge it less, or make room with a smaller --scale"
+    :overlap(first, second) => "{wall.panel_name(first)} and {wall.panel_name(second)} would "
+      + "show the same pixels once nudged: nudge less, or move them both"
   }
 }
