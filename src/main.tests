@@ -509,6 +509,57 @@ test "a poor fit is still named when a nudge has no room" with scenarios {
   })
 }
 
+type Photo = no_dots | crooked | set_aside | bent
+
+// The seams are wide enough for any of these nudges, so only the source's edge can refuse one.
+test "a run with nudges is the run without them, with each crop moved by its own nudge" (
+  steps: [(SmallDrift, SmallDrift)?; 6],
+  photo: Photo,
+  fills_source: Bool,
+) with scenarios {
+  var hangs = [Hang {}; 6]
+  hangs[1] = Hang { x: 1.2, y: -2.3 }
+  if photo == :set_aside { hangs[4] = Hang { tilt: 3.0, x: 40.0 } }
+  command = "crop wall.json {if fills_source { "" } else { "--scale 1.25" }} " + match photo {
+    :no_dots => ""
+    :crooked | :set_aside => "dots.csv"
+    :bent => "dots.csv --photo 6000x4000"
+  }
+
+  with_tool(() => {
+    resize_wall(2, 3)
+    write_dots(bent_photo_of(hangs, if photo == :bent { -4.0 } else { 0.0 }, 3), 3)
+    plain = run_command(command)
+    expect plain.exit_code == if photo == :set_aside { 1 } else { 0 }
+
+    var expected = CommandResult { ..plain, stdout: "panel,x,y,width,height\n" }
+    var nudges = "", is_inside = true
+    for panel, line in plain.stdout.lines()[1..] {
+      name = line.cut(',').0
+      [x, y, width, height] =
+        line.split(',').filter_map(cell => cell.to_int()) else panic("a rectangle has four numbers")
+      (right, down) = steps[panel] else (0, 0)
+      expected.stdout.add("{name},{x + right},{y + down},{width},{height}\n")
+      if not (0 <= x + right <= 7680 - width and 0 <= y + down <= 4320 - height) {
+        is_inside = false
+      }
+
+      if steps[panel] is not none {
+        nudges = "--nudge {name}:{right},{down} {nudges}"
+        expected.stderr.add("nudged {name} by {right},{down}\n")
+      }
+    }
+
+    result = run_command("{command} {nudges}")
+    if is_inside {
+      expect result == expected
+    } else {
+      expect result.exit_code == 2 and result.stdout == ""
+      expect result.stderr.contains("would be nudged outside the source")
+    }
+  })
+}
+
 // The rest are walls of 800 by 400 panels with 10-pixel seams, seen square on and at full size.
 
 fn square_on(hangs: [Hang], columns: Int) -> List<dots.PanelDots> {
