@@ -86,3 +86,17 @@ cmp crops.csv bent_crops.csv
 grep -qx 'lens bend -6.50% (measured)' bent_report
 test "$(grep -c '^poor fit' bent_report)" = "$side"
 test "$(grep -c '^poor fit: r1c' bent_report)" = "$side"
+
+# With every panel nudged, in reverse order, each rectangle moves by its own nudge. A nudge is
+# written in one argument, so that the largest wall's fit on a command line.
+awk -F , -v OFS=, 'NR > 1 {
+  right = NR % 10
+  down = NR % 7
+  $2 += right
+  $3 += down
+  print "--nudge=" $1 ":" right "," down > "nudges"
+  print "nudged " $1 " by " right "," down > "nudge_lines"
+} 1' crops.csv > expected.csv
+"$PROGRAM" crop wall.json dots.csv --scale 1 $(sort -r nudges) > nudged.csv 2> nudged_report
+cmp expected.csv nudged.csv
+cat report nudge_lines | cmp - nudged_report

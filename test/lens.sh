@@ -1,37 +1,7 @@
 #!/bin/sh
 # Runs the owner's cases for a lens that bends straight lines through the built program.
 set -eu
-
-# wall SOURCE_WIDTH SOURCE_HEIGHT ROWS COLUMNS WIDTH HEIGHT PICTURE_MM LEFT_AND_TOP RIGHT_AND_BOTTOM
-wall() {
-  cat > wall.json <<END
-{
-  "source": {"width": $1, "height": $2},
-  "rows": $3,
-  "columns": $4,
-  "panel": {"width": $5, "height": $6},
-  "picture_width_mm": $7,
-  "bezel_mm": {"left": $8, "right": $9, "top": $8, "bottom": $9}
-}
-END
-}
-
-# Reads lines that each have a panel and some of its dots.
-dots() {
-  awk 'BEGIN { print "panel,dot,x,y" } { for (i = 2; i <= NF; i++) print $1 "," $i }' > dots.csv
-}
-
-# check EXIT_CODE TEXT_ON_STANDARD_ERROR OPTIONS..., with the rectangles on standard input
-check() {
-  expected_code=$1
-  text=$2
-  shift 2
-  code=0
-  "$PROGRAM" crop wall.json dots.csv "$@" < /dev/null > crops.csv 2> report || code=$?
-  diff - crops.csv
-  test "$code" = "$expected_code"
-  grep -qF -e "$text" report
-}
+. "$(dirname "$0")/helpers.sh"
 
 # A barrel, seen from one side.
 wall 3840 2160 3 3 1920 1080 1209.6 2.3 1.2
@@ -64,7 +34,7 @@ r3c3 1,2660.221,1909.179 2,3036.861,1916.992 3,3398.476,1924.141
 r3c3 4,2658.913,2138.499 5,3037.057,2142.046 6,3400.043,2144.881
 r3c3 7,2657.367,2369.378 8,3036.906,2368.592 9,3401.165,2367.046
 END
-check 0 '-2.00%' --photo 4000x3000 <<END
+check 0 '-2.00%' dots.csv --photo 4000x3000 <<END
 panel,x,y,width,height
 r1c1,3,0,1274,716
 r1c2,1281,0,1274,716
@@ -78,7 +48,7 @@ r3c3,2563,1442,1274,716
 END
 
 # With the photo's width and height swapped, some of those dots are outside it.
-check 2 'r1c3' --photo 3000x4000 < /dev/null
+check 2 'r1c3' dots.csv --photo 3000x4000 < /dev/null
 
 # A pincushion, with the wall mirrored and low in the photo.
 wall 2500 900 2 3 800 400 800 5 5
@@ -102,7 +72,7 @@ r2c3 1,2044.729,2797.397 2,2360.235,2797.192 3,2692.992,2797.823
 r2c3 4,2046.396,2646.566 5,2359.690,2642.672 6,2689.999,2639.253
 r2c3 7,2048.164,2497.946 8,2359.355,2490.466 9,2687.341,2483.113
 END
-check 0 '3.25%' --photo 3000x4000 --scale 1 <<END
+check 0 '3.25%' dots.csv --photo 3000x4000 --scale 1 <<END
 panel,x,y,width,height
 r1c1,39,43,800,400
 r1c2,849,43,800,400
@@ -143,7 +113,7 @@ r3c3 1,1991.284,2096.061 2,2379.666,2085.409 3,2751.655,2074.281
 r3c3 4,1987.870,2297.877 5,2374.461,2283.957 6,2744.843,2269.177
 r3c3 7,1984.034,2497.213 8,2368.606,2480.122 9,2737.166,2461.792
 END
-check 1 'r3c3:' --photo 4000x3000 --scale 1 <<END
+check 1 'r3c3:' dots.csv --photo 4000x3000 --scale 1 <<END
 panel,x,y,width,height
 r1c1,39,40,800,400
 r1c2,849,40,800,400
@@ -162,14 +132,14 @@ dots <<END
 r1c1 1,465.827,1160.238 3,1782.393,1175.866 7,468.054,1820.994 9,1773.108,1819.033
 r1c2 1,2239.893,1187.498 3,3413.610,1210.766 7,2226.837,1820.632 9,3392.122,1809.322
 END
-check 0 '-4.50%' --photo 4000x3000 --bend -4.5 --scale 1 <<END
+check 0 '-4.50%' dots.csv --photo 4000x3000 --bend -4.5 --scale 1 <<END
 panel,x,y,width,height
 r1c1,41,49,800,400
 r1c2,858,51,800,400
 END
 
 # They're too few to measure one.
-check 2 '--bend' --photo 4000x3000 --scale 1 < /dev/null
+check 2 '--bend' dots.csv --photo 4000x3000 --scale 1 < /dev/null
 
 # This bend is too strong.
 wall 1700 900 2 2 800 400 800 5 5
@@ -187,7 +157,7 @@ r2c2 1,2224.515,1616.862 2,2845.496,1611.230 3,3415.259,1604.200
 r2c2 4,2223.028,1935.478 5,2840.050,1922.403 6,3406.465,1903.532
 r2c2 7,2220.682,2246.930 8,2831.395,2226.728 9,3392.254,2196.403
 END
-check 2 '-12.00%' --photo 4000x3000 --scale 1 < /dev/null
+check 2 '-12.00%' dots.csv --photo 4000x3000 --scale 1 < /dev/null
 
 # With no panel to count in its column, a panel that's set aside gets the whole wall's median.
 wall 1700 500 1 2 800 400 800 5 5
@@ -199,7 +169,7 @@ r1c2 1,990.000,350.000 2,1290.000,350.000 3,1590.000,350.000
 r1c2 4,990.000,500.000 5,1290.000,500.000 6,1590.000,500.000
 r1c2 7,990.000,650.000 8,1290.000,650.000 9,1590.000,650.000
 END
-check 1 'r1c2:' --scale 1 <<END
+check 1 'r1c2:' dots.csv --scale 1 <<END
 panel,x,y,width,height
 r1c1,45,50,800,400
 r1c2,855,50,800,400
