@@ -207,6 +207,11 @@ fn crop(options: CropOptions) -> u8 {
     }
   }
 
+  // Each panel is moved by the nudge that was given for it.
+  claim before nudge.apply(_, moves, _) {
+    any layout.plan(wall, _, _) returned _ { rules.are_matched(moves, wall, options.nudges) }
+  }
+
   refuse_to_overwrite(options.wall, options.out)
   refuse_to_overwrite(options.dots, options.out)
   wall = read_wall(options.wall)

@@ -1,5 +1,6 @@
 // Moves single panels' rectangles by hand, once the wall has been laid out.
 import ./layout { Rect }
+import ./rules
 import ./wall { Frame, Wall }
 
 // In source pixels, whatever the scale.
@@ -35,10 +36,14 @@ pub type WrongPanel = unknown(name: Text) | repeated(name: Text)
 
 // Returns each panel's move in reading order, with none for a panel that has no nudge.
 pub fn by_panel(wall: Wall, nudges: [Nudge]) -> List<Move?> {
+  claim if succeeds { rules.are_matched(result, wall, nudges) }
+
   var moves: List<Move?> = List.filled(wall.panel_count(), none)
   if nudges.is_empty() { return moves }
   panels = wall.panels_by_name()
-  for nudge in nudges {
+  for at, nudge in nudges {
+    invariant rules.are_matched(moves, wall, nudges[..at])
+
     panel = panels.get(nudge.name) else fail WrongPanel.unknown(nudge.name)
     if moves[panel] is not none { fail WrongPanel.repeated(nudge.name) }
     moves[panel] = nudge.move
@@ -64,9 +69,27 @@ fn is_within(crop: Rect, source: Frame) -> Bool {
 // another leaves. Those that stay are already inside the source, and apart from each other.
 pub fn apply(crops: [Rect], moves: [Move?], source: Frame) -> List<Rect> {
   require moves.size == crops.size
+  proved require rules.no_pixel_shown_twice(crops)
+  proved require every crop in crops { rules.is_inside(crop, source) }
+  claim if succeeds { rules.are_nudged(result, crops, moves) }
+  claim if succeeds { rules.no_pixel_shown_twice(result) }
+  claim if succeeds {
+    every crop in result { rules.is_inside(crop, source) }
+  }
+
+  // Nudges are refused only for a reason that's true.
+  claim if fails :outside(panel) { rules.is_nudged_outside(crops, moves, panel, source) }
+  claim if fails :overlap(first, second) { rules.are_nudged_together(crops, moves, first, second) }
+  claim never panics
 
   nudged = List.filled_by(crops.size, panel => moved(crops[panel], moves[panel]))
   for panel, crop in nudged {
+    invariant every done in 0..panel {
+      every other in 0..nudged.size {
+        moves[done] is none or other == done or not nudged[done].overlaps(nudged[other])
+      }
+    }
+
     if moves[panel] is none { continue }
     if not is_within(crop, source) { fail NoRoom.outside(panel) }
     for other, other_crop in nudged {
@@ -74,6 +97,14 @@ pub fn apply(crops: [Rect], moves: [Move?], source: Frame) -> List<Rect> {
         fail NoRoom.overlap(min(panel, other), max(panel, other))
       }
     }
+  }
+
+  prove every second in 0..crops.size {
+    every first in 0..second { not crops[first].overlaps(crops[second]) }
+  } by {
+    spec x = max(crops[first].x, crops[second].x)
+    spec y = max(crops[first].y, crops[second].y)
+    prove not (rules.shows(crops[first], x, y) and rules.shows(crops[second], x, y))
   }
 
   nudged

@@ -6,6 +6,7 @@
 import ./faults { must_set_aside }
 import ./fit { PanelFit }
 import ./layout { Grid, Layout, Offset, Rect, Scale, Shift }
+import ./nudge { Move, Nudge }
 import ./wall { Frame, Wall }
 
 // Whether `pixels` is within half a pixel of `numerator / denominator`.
@@ -304,4 +305,55 @@ pub spec fn are_in_line(offsets: [Offset], wall: Wall, fits: [PanelFit], toleran
       offset == fits[panel].offset
     }
   }
+}
+
+// The rest says what nudges do to a layout.
+
+// Whether each nudge is the move of the panel that it names, and no other panel has a move.
+pub spec fn are_matched(moves: [Move?], wall: Wall, nudges: [Nudge]) -> Bool {
+  moves.size == wall.rows * wall.columns
+    and (every given in nudges {
+      any panel, move in moves { wall.panel_name(panel) == given.name and move == given.move }
+    })
+    and (every panel, move in moves {
+      move is none
+        or any given in nudges { wall.panel_name(panel) == given.name and move == given.move }
+    })
+}
+
+pub spec fn right_of(move: Move?) -> Int {
+  if move is some(steps) { steps.right } else { 0 }
+}
+
+pub spec fn down_of(move: Move?) -> Int {
+  if move is some(steps) { steps.down } else { 0 }
+}
+
+// Whether each crop has kept its size, and moved by exactly its own nudge.
+pub spec fn are_nudged(after: [Rect], before: [Rect], moves: [Move?]) -> Bool {
+  after.size == before.size and moves.size == before.size and every panel, crop in after {
+    crop.x == before[panel].x + right_of(moves[panel])
+      and crop.y == before[panel].y + down_of(moves[panel])
+      and crop.width == before[panel].width
+      and crop.height == before[panel].height
+  }
+}
+
+pub spec fn is_nudged_outside(crops: [Rect], moves: [Move?], panel: Int, frame: Frame) -> Bool {
+  0 <= panel < crops.size
+    and panel < moves.size
+    and not (0 <= crops[panel].x + right_of(moves[panel]) <= frame.width - crops[panel].width
+      and 0 <= crops[panel].y + down_of(moves[panel]) <= frame.height - crops[panel].height)
+}
+
+// Whether two different panels' crops would share a pixel once they're nudged.
+pub spec fn are_nudged_together(crops: [Rect], moves: [Move?], first: Int, second: Int) -> Bool {
+  0 <= first < second < crops.size
+    and second < moves.size
+    and -crops[second].width
+      < crops[second].x + right_of(moves[second]) - crops[first].x - right_of(moves[first])
+      < crops[first].width
+    and -crops[second].height
+      < crops[second].y + down_of(moves[second]) - crops[first].y - down_of(moves[first])
+      < crops[first].height
 }

@@ -37,6 +37,8 @@ pub fn Wall.column_of(self, panel: Int) -> Int { panel % @columns }
 pub fn Wall.panel_name(self, panel: Int) -> Text { "r{@row_of(panel) + 1}c{@column_of(panel) + 1}" }
 
 pub fn Wall.panels_by_name(self) -> Map<Text, Int> {
+  claim every name, panel in result { 0 <= panel < @panel_count() and @panel_name(panel) == name }
+
   var panels = Map<Text, Int>()
   for panel in 0..@panel_count() { panels[@panel_name(panel)] = panel }
   panels
