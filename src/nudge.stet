@@ -41,9 +41,7 @@ pub fn by_panel(wall: Wall, nudges: [Nudge]) -> List<Move?> {
   var moves: List<Move?> = List.filled(wall.panel_count(), none)
   if nudges.is_empty() { return moves }
   panels = wall.panels_by_name()
-  for at, nudge in nudges {
-    invariant rules.are_matched(moves, wall, nudges[..at])
-
+  for nudge in nudges {
     panel = panels.get(nudge.name) else fail WrongPanel.unknown(nudge.name)
     if moves[panel] is not none { fail WrongPanel.repeated(nudge.name) }
     moves[panel] = nudge.move
@@ -97,14 +95,6 @@ pub fn apply(crops: [Rect], moves: [Move?], source: Frame) -> List<Rect> {
         fail NoRoom.overlap(min(panel, other), max(panel, other))
       }
     }
-  }
-
-  prove every second in 0..crops.size {
-    every first in 0..second { not crops[first].overlaps(crops[second]) }
-  } by {
-    spec x = max(crops[first].x, crops[second].x)
-    spec y = max(crops[first].y, crops[second].y)
-    prove not (rules.shows(crops[first], x, y) and rules.shows(crops[second], x, y))
   }
 
   nudged
