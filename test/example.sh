@@ -15,6 +15,10 @@ r2c1,3,1085,1912,1075
 r2c2,1922,1081,1912,1075
 END
 
+"$PROGRAM" crop "$example/wall.json" "$example/dots.csv" --nudge r1c2:3,-2 -o nudged.csv 2> report
+sed 's/^r1c2,1924,2,/r1c2,1927,0,/' crops.csv | diff - nudged.csv
+test "$(tail -n 1 report)" = "nudged r1c2 by 3,-2"
+
 # With one dot mistyped, its panel is named and the exit code is 1.
 sed 's/^r1c1,1,/&9/' "$example/dots.csv" > dots.csv
 code=0
