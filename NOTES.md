@@ -53,7 +53,7 @@
 - If rectangles would share pixels, the wall is refused, and no edge is moved by more than half a
   pixel to make room. That holds even if a photo's noise is the cause, as it can be with thin bezels
   or none, so use the even grid there.
-- A nudge's panel may be written in capitals, as in the dots file, so R1C2 and r1c2 are the same one.
+- A nudge's panel may be written in capitals, as in the dots file, so R1C2 is the same as r1c2.
 - A nudge for an unknown or repeated panel is refused before the dots are read. One that has no room
   is refused after the table and the poor fits, with no `scale` or `nudged` line.
 - The photo may be turned or mirrored, so y may be measured up or down.
