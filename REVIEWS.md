@@ -88,3 +88,87 @@ The one mistake is r1c3's dot 9, whose y is 1785 and should be 1875.
   panel pixels, with no step at any seam. It follows from SPEC.md's rule for the gaps.
 - **There may be no room to nudge outward** (NOTES.md's open question). On the example wall and
   dots, even `--nudge r1c1:0,-1` is refused, and a smaller `--scale` moves every rectangle.
+
+## 2027-01-07, second review, at b7bc9b1
+The code is the same as above, so those three bugs are still open. This review looked elsewhere.
+
+**Tried,** in the built program, with over 100,000 simulated photos and no real one:
+- Panels that really hang badly: tilted, shifted, zoomed, squeezed one way, or not flat with the
+  wall. Also seams that are wider than the bezels, and very long rows.
+- Sound walls from up to 65 degrees to the side, in turned and mirrored photos, with portrait,
+  square and bar-shaped panels. Tolerances from 0.5 to 20.
+- One mistyped dot of nine, on one panel or on every panel. In 30,000 trials it was always picked
+  out, and nothing was set aside.
+- Rule 9 on 12,000 walls. It held, but for 11 rows of 45 bar-shaped panels (see bug 5), and two tiny
+  walls whose bend of -10% was measured as -10.01% and refused.
+- Odd CSV, JSON and option values, such as decimal commas, repeated columns and keys, UTF-16, and a
+  file given twice over. Each was read correctly or refused.
+- The output fed back as dots, `-o` through a link and onto /dev/stdout, and several `crop` or
+  `pattern` runs at once onto the same files. Nothing was lost, and nothing panicked.
+
+### Bugs
+**4. With `--photo`, a wrong panel at the end of a row passes for a bend, and the exit code is 0.**
+Use the wall.json above, with 4 columns and a width of 8080. Run
+`crop wall.json dots.csv --scale 1 --photo 4000x3000` on:
+
+    r1c1,1,449,1304 r1c1,2,820,1303 r1c1,3,1173,1303 r1c1,4,449,1500 r1c1,5,822,1495
+    r1c1,6,1177,1490 r1c1,7,449,1699 r1c1,8,824,1689 r1c1,9,1181,1679
+    r1c2,1,1414,1303 r1c2,2,1740,1302 r1c2,3,2051,1302 r1c2,4,1419,1487 r1c2,5,1747,1482
+    r1c2,6,2059,1478 r1c2,7,1425,1673 r1c2,8,1754,1664 r1c2,9,2068,1656
+    r1c3,1,2264,1302 r1c3,2,2552,1302 r1c3,3,2828,1302 r1c3,4,2273,1475 r1c3,5,2563,1471
+    r1c3,6,2840,1467 r1c3,7,2283,1650 r1c3,8,2574,1642 r1c3,9,2852,1634
+    r1c4,1,3031,1301 r1c4,2,3275,1301 r1c4,3,3509,1301 r1c4,4,3043,1464 r1c4,5,3288,1461
+    r1c4,6,3524,1458 r1c4,7,3056,1629 r1c4,8,3302,1622 r1c4,9,3538,1616
+
+The wall hangs true, the lens is perfect, and all nine dots are read to the nearest pixel. The one
+fault is that r1c4 shows its pattern 5% too narrow, which moves six of its dots by about 13 pixels.
+- Right: r1c4 is named and set aside, the bend is near 0, the gaps are about 32, and the exit code
+  is 1 (rule 6). With `--bend 0`, or without `--photo`, that's the answer: r1c4 misses by 8.2 photo
+  pixels and is 95.3% of the usual size. Both are over twice the limit, so this isn't README.md's
+  mistake that's "close to the limits".
+- Seen: no panel is named, the line is `lens bend -3.13% (measured)`, and the exit code is 0. The
+  gaps are 3, 33 and 104, so the seam between two sound panels at the far end is out by 29 pixels.
+  README.md also says that a bend from such a run, with no poor fit, can be reused.
+
+It isn't rare once the fault is there. On rows of four or five with an end panel 4% or 5% too
+narrow, that panel wasn't set aside in 30 of 59 trials with `--photo`, and 19 of those exited with
+0. Without `--photo` it was set aside in 52 of 53. A panel that's swung 3 degrees out of the wall's
+plane can do the same: seen from 30 degrees to the side, it gave gaps of 58, 28 and 5, and exit code
+0. On walls of two or more rows and columns, no squeezed panel put a seam out by 4 photo pixels.
+
+**5. A very long row, photographed from the side, has every panel named though its dots are exact.**
+This is minor, since the far panels' dots would be hard to see in a real photo. Use this wall.json:
+
+    {"source": {"width": 63000, "height": 800}, "rows": 1, "columns": 32,
+     "panel": {"width": 1920, "height": 360}, "picture_width_mm": 1920,
+     "bezel_mm": {"left": 16, "right": 16, "top": 16, "bottom": 16}}
+
+Run `crop wall.json dots.csv --scale 1` on what this Python prints. It's a perfect lens's photo of a
+wall that hangs true, from 30 degrees to the side.
+
+    from math import cos, sin, radians
+    a = radians(30)
+    print("panel,dot,x,y")
+    for c in range(32):
+        for d in range(9):
+            x, y = (c - 15.5) * 1952 + (d % 3 - 1) * 720, (d // 3 - 1) * 135
+            z = 37500 + x * sin(a)
+            print(f"r1c{c + 1},{d + 1},{8000 + 6000 * x * cos(a) / z},{4000 + 6000 * y / z}")
+
+- Right: every offset is 0, and the exit code is 0. README.md says "You needn't stand square on".
+  That's the answer from 25 degrees, and from 30 with `--photo 12000x8000`, which measures a bend of
+  0.00%. Rule 9 says that the two fits agree to a tenth of a pixel.
+- Seen: all 32 panels are named and set aside, and the exit code is 1. r1c1 is said to be 678 pixels
+  out of place, and 106.5% of the usual size.
+
+The shortest row that failed had 28 such panels. With 1920x1080 panels it took 64, and a steep view.
+
+### Known gaps, for the owner to decide
+- **The wall is taken to be flat, and README.md doesn't say so.** From 30 degrees to the side, a
+  panel that stood 10 mm proud moved its seam by 13 to 18 pixels, with exit code 0. From square on
+  it was 2 to 5. Should README.md advise standing square on?
+- **Seams that are all wider than the bezels add up, until a sound wall is refused.** NOTES.md says
+  that the photo finds such seams. But on an 8 by 8 wall with 2 mm bezels and 10 mm of air at each
+  seam, the last row is over 5% from its place. It's set aside, put in line on top of the row
+  before, and refused with "check their dots". A 4 by 4 wall with 20 mm does the same. Should the
+  message suggest adding the air to `bezel_mm`?
