@@ -25,6 +25,34 @@ test "a mistake is reported with its line" {
   expect complaint(corners + row) == "line 6: {reason}"
 }
 
+table Filler | cell: Str {
+  nothing    | ""
+  spaces     | " \t"
+  quotes     | `""`
+}
+
+type Place = Int where 0 <= it <= 6
+
+test "an empty row of any width, wherever it is, reads as a blank line does" (
+  place: Place,
+  first: Filler,
+  others: List<Filler>,
+) {
+  (mark, line_end) = each(("", "\n"), ("\u{feff}", "\r\n"))
+  lines = (corners + each("r1c1,2,5,5", "r1c1,3,5,5", ",,5,", "r1c1,,,")).lines()
+  (above, below) = (lines[..place].map(line => line + line_end), lines[place..].join(line_end))
+  row = first.cell + others.map(filler => ",{filler.cell}").join("")
+  blank = "{mark}{above.join("")}{line_end}{below}"
+  empty = "{mark}{above.join("")}{row}{line_end}{below}"
+  expect complaint(empty) == complaint(blank)
+  if complaint(blank) == "accepted" {
+    expect parse(sample_wall(1, 1), empty) == parse(sample_wall(1, 1), blank)
+  }
+}
+
+expect complaint(corners + ",,,\n\nr1c1,3,5,5") == "line 8: dot 3 of r1c1 is given twice"
+expect complaint(corners + each(",,5,", "r1c1,,,", ",2,,")).contains("line 6")
+
 test "a cell that isn't a dot's number or a coordinate is refused" {
   row = each("r1c1,0,5,5", "r1c1,10,5,5", "r1c1,2,five,5", "r1c1,2,NaN,5", "r1c1,2,5")
   expect complaint(corners + row).contains("line 6")
