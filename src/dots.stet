@@ -52,10 +52,23 @@ fn Row.position(self, line: Int, photo: PhotoSize?) -> Vec2<F64>? {
   vec2(x, y)
 }
 
+// A spreadsheet saves an empty row as a line of commas. The reader skips a blank line, wherever it
+// is, and still counts it.
+fn with_empty_rows_blank(text: Str) -> Text {
+  var kept = ""
+  for line in text.trim_prefix("\u{feff}").lines() {
+    if not line.split(',').all(cell => cell.trim() is "" | `""`) { kept.add(line) }
+    kept.add("\n")
+  }
+
+  kept
+}
+
 // Returns each panel's dots. Panels and dots are in reading order, whatever the file's order.
 pub fn parse(wall: Wall, text: Str, photo: PhotoSize? = none) -> List<PanelDots> {
   panels_by_name = wall.panels_by_name()
-  var seen = List.filled(wall.panel_count(), List<Dot>()), reader = csv.named_reader(text, ',')
+  rows = with_empty_rows_blank(text)
+  var seen = List.filled(wall.panel_count(), List<Dot>()), reader = csv.named_reader(rows, ',')
   reader.rename_columns(name => name.trim().lower_ascii())
   while reader.next() {
     row = reader.decode<Row>(csv.RecordOptions { trim_cells: true })
