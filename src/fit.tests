@@ -8,7 +8,7 @@ import ./photos {
   Hang, View, framed, hung_true, photo_pixel, photo_size, photograph, read_by_eye, through_lens,
 }
 import ./samples { sample_wall }
-import ./wall { Bezels, Resolution }
+import ./wall { Bezels, PanelCount, Resolution }
 
 const from_the_side = View { side: 25.0, above: -10.0, roll: 4.0 }
 
@@ -430,4 +430,64 @@ test "any dots inside a photo are fitted through a lens or refused, without a pa
   }
 
   _ = fit_panels(sample_wall(1, 2), seen, correction: correction) catch NoFit(_) { return }
+}
+
+table Format | width: Int | height: Int {
+  full_hd    | 1920       | 1080
+  portrait   | 1080       | 1920
+  bar        | 1920       | 360
+  strip      | 3840       | 200
+}
+
+// A wall that hangs true, with exact dots and a perfect lens.
+fn expect_found_true(rows: PanelCount, columns: PanelCount, format: Format, view: View) {
+  panel = Resolution { width: format.width, height: format.height }
+  wall = Wall { ..sample_wall(rows, columns), panel }
+  seen = framed(photograph(wall, hung_true(wall), view), 1.0, Vec2.zero())
+  for correction in [Correction.uncorrected, :measured(photo_size)] {
+    fitted = fit_panels(wall, seen, correction: correction)
+    expect fitted.bend == 0
+    for fit in fitted.panels {
+      expect faults.faults_of(fit, panel, 3.0) == []
+      expect_fit(fit, Hang {})
+    }
+  }
+}
+
+type Steep = Int where -75 <= it <= 75
+type Nearness = Int where 55 <= it <= 200  // hundredths of the wall's length
+
+test "a true row or column of any length is found true, however near and steep the view" (
+  length: PanelCount,
+  is_column: Bool,
+  format: Format,
+  along: Steep,
+  across: Slant,
+  roll: Roll,
+  distance: Nearness,
+) {
+  set_time_limit(120s)
+  (side, above) = if is_column { (across, along) } else { (along, across) }
+  view = View {
+    side: F64(side),
+    above: F64(above),
+    roll: F64(roll),
+    distance: F64(distance) / 100.0,
+  }
+
+  if is_column {
+    expect_found_true(length, 1, format, view)
+  } else {
+    expect_found_true(1, length, format, view)
+  }
+}
+
+test "so are the longest walls, of the thinnest panels" {
+  (rows, columns, view) = each(
+    (1, 256, View { side: -21.0, above: 29.0, distance: 2.0 }),
+    (1, 28, View { side: -37.0, distance: 0.55 }),
+    (2, 100, View { side: 65.0, distance: 0.55 }),
+    (160, 1, View { side: -24.0, above: 62.0, distance: 0.55 }),
+  )
+  expect_found_true(rows, columns, :strip, view)
 }

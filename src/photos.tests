@@ -7,8 +7,9 @@ import ./wall { Wall }
 // How a panel really hangs. The tilt is in degrees, and the offset in panel pixels.
 pub data Hang { tilt: F64 = 0.0, scale: F64 = 1.0, x: F64 = 0.0, y: F64 = 0.0 }
 
-// How far the photographer is to one side and above, and how the camera is rolled, in degrees.
-pub data View { side: F64 = 0.0, above: F64 = 0.0, roll: F64 = 0.0 }
+// How far the photographer is to one side and above, and how the camera is rolled, in degrees. The
+// distance from the wall's middle is in lengths of its longer side.
+pub data View { side: F64 = 0.0, above: F64 = 0.0, roll: F64 = 0.0, distance: F64 = 1.2 }
 
 pub fn hung_true(wall: Wall) -> List<Hang> { List.filled(wall.panel_count(), Hang {}) }
 
@@ -37,7 +38,8 @@ pub fn photo_pixel(wall: Wall) -> F64 {
 }
 
 pub fn photograph(wall: Wall, hangs: [Hang], view: View) -> List<PanelDots> {
-  distance = 4800.0 * photo_pixel(wall)
+  focal_length = 4000.0 * view.distance
+  distance = focal_length * photo_pixel(wall)
   (pitch_x, pitch_y) = pitch(wall)
   List.filled_by(hangs.size, panel => List.filled_by(9, index => {
     hang = hangs[panel]
@@ -51,7 +53,7 @@ pub fn photograph(wall: Wall, hangs: [Hang], view: View) -> List<PanelDots> {
     (across, depth) = turn(x + dx * hang.scale, 0.0, view.side)
     (down, away) = turn(y + dy * hang.scale, depth, view.above)
     (u, v) = turn(across, down, view.roll)
-    zoom = 4800.0 / (distance + away)
+    zoom = focal_length / (distance + away)
     Dot { number: index + 1, at: vec2(3000.0 + u * zoom, 2000.0 + v * zoom) }
   }))
 }
