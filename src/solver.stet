@@ -243,6 +243,22 @@ fn judged(
   Attempt { solution, misses, gain }
 }
 
+// The camera and the poses make up for most of a change of bend, and the poses for most of a change
+// of camera, but not along a straight line. So a good step can look bad until they've caught up,
+// and refusing it would leave only tiny ones. The further a panel is along a row, the worse that
+// is.
+fn Solution.caught_up(
+  self,
+  panels: [List<Sighting>],
+  unknowns: Unknowns,
+  spread: F64,
+  damping: F64,
+) -> Solution? {
+  if unknowns == :everything { return @stepped(panels, :camera_and_poses, spread, damping) }
+  poses = panels.map(sightings => starting_pose(@camera, @lens, sightings))
+  Solution { lens: @lens, camera: @camera, poses }.stepped(panels, :poses_only, spread, damping)
+}
+
 fn Solution.attempt(
   self,
   panels: [List<Sighting>],
@@ -252,13 +268,13 @@ fn Solution.attempt(
   cost_before: F64,
 ) -> Attempt? {
   first = judged(try @stepped(panels, unknowns, spread, damping), panels, spread, cost_before)
-  if first.gain >= 0.0 or unknowns != :everything { return first }
-
-  // The camera and the poses make up for most of a change of bend, but not along a straight line.
-  // So a good step can look bad until they've caught up, and refusing it would leave only tiny
-  // ones.
-  caught_up = try first.solution.stepped(panels, :camera_and_poses, spread, damping)
-  judged(caught_up, panels, spread, cost_before)
+  if first.gain >= 0.0 or unknowns == :poses_only { return first }
+  judged(
+    try first.solution.caught_up(panels, unknowns, spread, damping),
+    panels,
+    spread,
+    cost_before,
+  )
 }
 
 // The bend of a wall that's small in the photo hardly shows in the cost, and damping hides it until
@@ -327,18 +343,27 @@ fn Solution.is_close(self, panels: [List<Sighting>]) -> Bool {
   true
 }
 
-// For small panels far from the photo's middle, a second bend can fit almost as well as the true
-// one, and the solver can settle there. So a close fit is tried again from each end of the range. A
-// rival has to be plainly better, or reading noise would choose between them.
+// A rival has to be plainly better, or reading noise would choose between them.
+fn Solution.beats(self, other: Solution, panels: [List<Sighting>], noise: F64) -> Bool {
+  cost(@all_misses(panels), noise) < cost(other.all_misses(panels), noise) / 2.0
+}
+
+// The solver can settle on a false bend, so it's started in several ways.
 fn solve_with_bend(panels: [List<Sighting>], unbent: Lens<F64>, noise: F64) -> Solution {
   var best = solve_from_scratch(panels, unbent, :everything, noise)
+
+  // On a long row that's seen from the side, a bend can stand in for the perspective.
+  in_perspective = solve_from_scratch(panels, unbent, :camera_and_poses, noise)
+  bent_last = refined(in_perspective, panels, :everything, noise)
+  if bent_last.beats(best, panels, noise) { best = bent_last }
   if not best.is_close(panels) { return best }
+
+  // For small panels far from the photo's middle, a second bend can fit almost as well as the true
+  // one. So a close fit is tried again from each end of the range.
   for bend in [-lens.max_bend, lens.max_bend] {
     start = lens.with_bend(bend, unbent.middle, unbent.radius)
     rival = solve_from_scratch(panels, start, :everything, noise)
-    if cost(rival.all_misses(panels), noise) < cost(best.all_misses(panels), noise) / 2.0 {
-      best = rival
-    }
+    if rival.beats(best, panels, noise) { best = rival }
   }
 
   best
