@@ -3,6 +3,23 @@
 set -eu
 . "$(dirname "$0")/helpers.sh"
 
+# The start of each "poor fit" line.
+named() { grep '^poor fit' report | cut -d ' ' -f 3-5; }
+
+# as_if_blank 'PANEL,DOT' ARGUMENTS... checks that just that dot is named, and that each rectangle
+# is within a pixel of where it is when the dot is left blank.
+as_if_blank() {
+  typo=$1
+  shift
+  grep -v "^$typo," dots.csv > blank.csv
+  "$PROGRAM" crop wall.json blank.csv --scale 1 "$@" > blank_crops.csv 2> report
+  code=0
+  "$PROGRAM" crop wall.json dots.csv --scale 1 "$@" > crops.csv 2> report || code=$?
+  test "$code" = 1
+  test "$(named)" = "${typo%,*}: dot ${typo#*,}"
+  paste -d , crops.csv blank_crops.csv | awk -F , '($2 - $7) ^ 2 > 1 || ($3 - $8) ^ 2 > 1 { exit 1 }'
+}
+
 # A spreadsheet's empty rows.
 wall 4240 1480 1 2 1920 1080 1209.6 10 10
 cat > dots.csv <<END
@@ -47,3 +64,60 @@ awk 'BEGIN {
 check 0 'scale 1:' dots.csv --scale 1 < even.csv
 test "$(awk '/^r1c/ { print $3, $4 }' report | sort -u)" = "0.00 0.00"
 check 0 'lens bend 0.00% (measured)' dots.csv --scale 1 --photo 12000x8000 < even.csv
+
+# r1c4's dot 1 is 30 too low, through a barrel of 5%.
+wall 8080 1480 1 4 1920 1080 1209.6 10 10
+dots <<END
+r1c1 2,697.616,1313.300 3,1025.782,1315.783 4,363.765,1495.420
+r1c1 5,696.431,1496.261 7,361.689,1681.605
+r1c2 1,1255.381,1316.394 3,1886.360,1322.539 6,1891.436,1497.985
+r1c2 7,1259.465,1678.125 9,1896.617,1675.160
+r1c3 3,2685.562,1331.949 5,2406.294,1499.327 7,2114.305,1673.884
+r1c3 8,2413.665,1671.913 9,2702.794,1669.767
+r1c4 1,2883.720,1364.568 2,3151.999,1338.307 6,3420.369,1501.993
+r1c4 8,3172.692,1665.751 9,3431.285,1663.242
+END
+check 1 'lens bend -5.00% (measured)' dots.csv --scale 1 --photo 4000x3000 <<END
+panel,x,y,width,height
+r1c1,153,201,1920,1080
+r1c2,2103,198,1920,1080
+r1c3,4053,198,1920,1080
+r1c4,6007,198,1920,1080
+END
+test "$(named)" = "r1c4: dot 1"
+
+# r1c3's dot 3 is 50 too far right.
+wall 6160 1480 1 3 1920 1080 1209.6 10 10
+dots <<END
+r1c1 2,833.659,1206.874 3,1275.252,1228.389 4,368.430,1433.539
+r1c1 6,1265.165,1471.038 8,811.158,1699.302
+r1c2 1,1586.301,1238.200 3,2422.630,1279.075 5,2001.287,1496.520
+r1c2 7,1567.659,1720.305 9,2408.102,1749.755
+r1c3 1,2706.927,1292.970 3,3541.009,1331.291 4,2700.356,1525.861
+r1c3 5,3097.928,1542.547 7,2693.757,1759.764
+END
+check 1 'poor fit' dots.csv --scale 1 <<END
+panel,x,y,width,height
+r1c1,168,204,1920,1080
+r1c2,2126,195,1920,1080
+r1c3,4072,195,1920,1080
+END
+test "$(named)" = "r1c3: dot 3"
+
+# The same two faults, with dots that were read to the nearest pixel.
+wall 8080 1480 1 4 1920 1080 1209.6 10 10
+dots <<END
+r1c1 1,501,1264 3,1018,1277 5,762,1440 6,1022,1449 7,562,1599
+r1c2 2,1478,1290 3,1757,1296 6,1759,1475 8,1484,1641 9,1762,1653
+r1c3 1,1961,1299 2,2258,1306 6,2568,1501 7,1966,1661 9,2570,1689
+r1c4 5,3137,1522 6,3497,1534 7,2799,1702 8,3137,1718 9,3496,1736
+END
+as_if_blank r1c1,7 --photo 4000x3000
+
+wall 6160 1480 1 3 1920 1080 1209.6 10 10
+dots <<END
+r1c1 3,1498,1230 4,460,1403 6,1481,1487 7,432,1686 8,969,1718
+r1c2 1,1819,1266 2,2242,1310 4,1805,1515 5,2231,1550 7,1790,1768
+r1c3 1,2897,1379 4,2892,1605 5,3242,1634 7,2887,1835 9,3568,1785
+END
+as_if_blank r1c3,9
