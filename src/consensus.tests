@@ -3,7 +3,10 @@ import random
 import vectors { Vec2, vec2 }
 import ./dots { Dot }
 import ./lens { Bend }
-import ./photos { Hang, View, hung_true, photo_size, photograph, read_by_eye, through_lens }
+import ./photos {
+  Hang, View, hung_true, mistype, photo_size, photograph, read_by_eye, shifted, some_dots,
+  through_lens, usual_photo,
+}
 import ./samples { sample_wall }
 
 const from_the_side = View { side: 25.0, above: -10.0, roll: 4.0 }
@@ -292,4 +295,31 @@ test "with reading noise, the bend is exactly as if the wrong panel weren't ther
 
   expect fits[0].bend == fits[1].bend and fits[0].panels[..3] == fits[1].panels[..3]
   expect named(wall, fits[1].panels) == [3]
+}
+
+type ShortRow = Int where 3 <= it <= 5
+
+test "whichever dot of five is mistyped, no other panel is set aside, and one that is has no say" (
+  columns: ShortRow,
+  is_measured: Bool,
+  seed: u32,
+) {
+  set_time_limit(120s)
+  wall = sample_wall(1, columns)
+  correction: Correction = if is_measured { :measured(photo_size) } else { :uncorrected }
+  var rng = random.new(seed)
+  sound = some_dots(read_by_eye(usual_photo(wall, shifted(wall, edit rng), edit rng)), 5, edit rng)
+  wrong = if rng.below(2) == 0 { 0 } else { columns - 1 }
+  for index in 0..5 {
+    var seen = copy sound
+    mistype(edit seen[wrong][index], edit rng)
+    fitted = fit_panels(wall, seen, correction: correction)
+    without = fit.measure(wall, seen, all_but(wrong, wall), correction)
+    for panel in all_but(wrong, wall) {
+      expect not faults.is_set_aside(fitted.panels[panel], wall.panel, 3.0)
+      if faults.is_set_aside(fitted.panels[wrong], wall.panel, 3.0) {
+        expect fitted.bend == without.bend and fitted.panels[panel] == without.panels[panel]
+      }
+    }
+  }
 }

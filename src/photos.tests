@@ -1,4 +1,6 @@
 // Takes photos of a wall with a pinhole camera, using none of the program's geometry.
+import math { tau }
+import random
 import vectors { Vec2, vec2 }
 import ./dots { Dot, PanelDots }
 import ./lens { PhotoSize }
@@ -94,4 +96,31 @@ pub fn through_lens(seen: [PanelDots], percent: F64) -> List<PanelDots> {
     bent = r * (1.0 + percent / 100.0 * (r / half_diagonal).powi(2))
     Dot { ..dot, at: vec2(width / 2.0 + bent * angle.cos(), height / 2.0 + bent * angle.sin()) }
   }))
+}
+
+// Panels that are each up to 4 pixels out of place.
+pub fn shifted(wall: Wall, edit rng: random.Rng) -> List<Hang> {
+  List.filled_by(wall.panel_count(), _ => Hang { x: rng.float() * 8.0 - 4.0, y: rng.float() * 8.0 - 4.0 })
+}
+
+// A photo as an installer would take it, with the wall filling most of `photo_size`.
+pub fn usual_photo(wall: Wall, hangs: [Hang], edit rng: random.Rng) -> List<PanelDots> {
+  view = View {
+    side: rng.float() * 70.0 - 35.0,
+    above: rng.float() * 24.0 - 12.0,
+    roll: rng.float() * 10.0 - 5.0,
+  }
+
+  framed(photograph(wall, hangs, view), 0.7 + 0.25 * rng.float(), Vec2.zero())
+}
+
+// Keeps any `count` of each panel's dots.
+pub fn some_dots(seen: [PanelDots], count: Int, edit rng: random.Rng) -> List<PanelDots> {
+  seen.map(panel => rng.sample(panel, count).sorted_by(dot => dot.number))
+}
+
+// Moves one dot by 20 to 200 pixels, in any direction.
+pub fn mistype(edit dot: Dot, edit rng: random.Rng) {
+  (slip, angle) = (20.0 * (10.0).pow(rng.float()), rng.float() * tau)
+  dot.at += vec2(angle.cos(), angle.sin()) * slip
 }
