@@ -11,6 +11,7 @@ import random
 import ./dots { PanelDots }
 import ./faults
 import ./fit { PanelFit, WallFit }
+import ./layout { Offset }
 import ./lens { Correction }
 import ./wall { Wall }
 
@@ -116,11 +117,21 @@ fn Evidence.gathered(self) -> Trial? {
   trial
 }
 
-// A panel may have been left out only because a wrong one made it look poor.
+// Whether a witness may have bent the camera. One that's only out of place can't have.
+fn Evidence.is_tainted(self, trial: Trial) -> Bool {
+  trial.witnesses.any(
+    panel => @doubt(PanelFit { ..trial.fitted.panels[panel], offset: Offset {} }) > 1.0
+  )
+}
+
+// A panel may have been left out only because a wrong one made it look poor. But one that looks
+// sound from outside can still bend the camera once it has a say, and then it stays out.
 fn Evidence.with_cleared(self, take trial: Trial) -> Trial {
   kept = Set.of(trial.witnesses)
   cleared = panel_numbers(@seen.size).filter(panel => kept.has(panel) or trial.doubts[panel] <= 1.0)
-  if cleared.size == kept.size { trial } else { @trial(cleared) }
+  if cleared.size == kept.size { return trial }
+  wider = @trial(cleared)
+  if trial.is_agreed() and @is_tainted(wider) { trial } else { wider }
 }
 
 fn Trial.sound_count(self) -> Int { @doubts.count(doubt => doubt <= 1.0) }

@@ -299,7 +299,7 @@ test "with reading noise, the bend is exactly as if the wrong panel weren't ther
 
 type ShortRow = Int where 3 <= it <= 5
 
-test "whichever dot of five is mistyped, no other panel is set aside, and one that is has no say" (
+test "one mistyped dot gets no other panel set aside, and a panel that's set aside has no say" (
   columns: ShortRow,
   is_measured: Bool,
   seed: u32,
@@ -310,8 +310,9 @@ test "whichever dot of five is mistyped, no other panel is set aside, and one th
   var rng = random.new(seed)
   sound = some_dots(read_by_eye(usual_photo(wall, shifted(wall, edit rng), edit rng)), 5, edit rng)
   wrong = if rng.below(2) == 0 { 0 } else { columns - 1 }
-  for index in 0..5 {
+  for (count, index) in [(5, 0), (5, 1), (5, 2), (5, 3), (5, 4), (4, rng.below(4))] {
     var seen = copy sound
+    seen[wrong] = copy sound[wrong][..count]
     mistype(edit seen[wrong][index], edit rng)
     fitted = fit_panels(wall, seen, correction: correction)
     without = fit.measure(wall, seen, all_but(wrong, wall), correction)

@@ -100,7 +100,10 @@ pub fn through_lens(seen: [PanelDots], percent: F64) -> List<PanelDots> {
 
 // Panels that are each up to 4 pixels out of place.
 pub fn shifted(wall: Wall, edit rng: random.Rng) -> List<Hang> {
-  List.filled_by(wall.panel_count(), _ => Hang { x: rng.float() * 8.0 - 4.0, y: rng.float() * 8.0 - 4.0 })
+  List.filled_by(wall.panel_count(), _ => Hang {
+    x: rng.float() * 8.0 - 4.0,
+    y: rng.float() * 8.0 - 4.0,
+  })
 }
 
 // A photo as an installer would take it, with the wall filling most of `photo_size`.

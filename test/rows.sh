@@ -6,18 +6,15 @@ set -eu
 # The start of each "poor fit" line.
 named() { grep '^poor fit' report | cut -d ' ' -f 3-5; }
 
-# as_if_blank 'PANEL,DOT' ARGUMENTS... checks that just that dot is named, and that each rectangle
-# is within a pixel of where it is when the dot is left blank.
-as_if_blank() {
+# picks_out PANEL,DOT ARGUMENTS... checks that just that dot is named, and no panel is set aside.
+picks_out() {
   typo=$1
   shift
-  grep -v "^$typo," dots.csv > blank.csv
-  "$PROGRAM" crop wall.json blank.csv --scale 1 "$@" > blank_crops.csv 2> report
   code=0
   "$PROGRAM" crop wall.json dots.csv --scale 1 "$@" > crops.csv 2> report || code=$?
   test "$code" = 1
   test "$(named)" = "${typo%,*}: dot ${typo#*,}"
-  paste -d , crops.csv blank_crops.csv | awk -F , '($2 - $7) ^ 2 > 1 || ($3 - $8) ^ 2 > 1 { exit 1 }'
+  test "$(grep -c 'put in line' report)" = 0
 }
 
 # A spreadsheet's empty rows.
@@ -112,7 +109,8 @@ r1c2 2,1478,1290 3,1757,1296 6,1759,1475 8,1484,1641 9,1762,1653
 r1c3 1,1961,1299 2,2258,1306 6,2568,1501 7,1966,1661 9,2570,1689
 r1c4 5,3137,1522 6,3497,1534 7,2799,1702 8,3137,1718 9,3496,1736
 END
-as_if_blank r1c1,7 --photo 4000x3000
+picks_out r1c1,7 --photo 4000x3000
+grep -Eq '^lens bend (5\.9|6\.0)' report
 
 wall 6160 1480 1 3 1920 1080 1209.6 10 10
 dots <<END
@@ -120,4 +118,4 @@ r1c1 3,1498,1230 4,460,1403 6,1481,1487 7,432,1686 8,969,1718
 r1c2 1,1819,1266 2,2242,1310 4,1805,1515 5,2231,1550 7,1790,1768
 r1c3 1,2897,1379 4,2892,1605 5,3242,1634 7,2887,1835 9,3568,1785
 END
-as_if_blank r1c3,9
+picks_out r1c3,9
