@@ -119,3 +119,57 @@ r1c2 1,1819,1266 2,2242,1310 4,1805,1515 5,2231,1550 7,1790,1768
 r1c3 1,2897,1379 4,2892,1605 5,3242,1634 7,2887,1835 9,3568,1785
 END
 picks_out r1c3,9
+
+# On two panels, r1c1's dot 9 is 30 too low.
+wall 4240 1480 1 2 1920 1080 1209.6 10 10
+dots <<END
+r1c1 1,468.674,1097.830 4,456.962,1464.996 7,444.939,1841.915
+r1c1 8,1135.097,1844.098 9,1785.551,1876.156
+r1c2 1,2204.894,1158.823 3,3328.514,1198.295 4,2215.108,1499.012
+r1c2 7,2225.572,1847.548 9,3374.186,1851.181
+END
+check 1 'poor fit' dots.csv --scale 1 <<END
+panel,x,y,width,height
+r1c1,184,200,1920,1080
+r1c2,2136,200,1920,1080
+END
+test "$(named)" = "r1c1: dot 9"
+
+# On four, r1c4's dot 9 is 30 too far right.
+wall 8080 1480 1 4 1920 1080 1209.6 10 10
+dots <<END
+r1c1 4,792.982,1633.901 5,1005.452,1609.865 6,1229.686,1584.500
+r1c1 7,796.122,1788.608 8,1009.434,1768.669
+r1c2 2,1634.460,1370.738 3,1894.626,1336.301 4,1394.514,1568.318
+r1c2 8,1647.881,1711.546 9,1910.508,1687.075
+r1c3 1,2087.555,1309.440 2,2375.869,1271.235 5,2386.201,1455.048
+r1c3 6,2694.860,1420.177 7,2105.338,1667.577
+r1c4 2,3258.926,1154.222 4,2928.605,1393.769 5,3274.235,1354.721
+r1c4 7,2942.013,1589.495 9,3692.304,1522.274
+END
+check 1 'poor fit' dots.csv --scale 1 <<END
+panel,x,y,width,height
+r1c1,155,197,1920,1080
+r1c2,2100,203,1920,1080
+r1c3,4048,200,1920,1080
+r1c4,6004,200,1920,1080
+END
+test "$(named)" = "r1c4: dot 9"
+
+# The same fault, with dots that were read to the nearest pixel.
+wall 4240 1480 1 2 1920 1080 1209.6 10 10
+dots <<END
+r1c1 1,466,1199 2,1184,1163 3,1863,1129 4,500,1584 5,1204,1538
+r1c1 6,1871,1495 7,532,1955 8,1223,1900 9,1878,1848
+r1c2 1,2323,1076 3,3534,1045 6,3514,1388 8,2923,1766 9,3495,1720
+END
+picks_out r1c2,1
+
+wall 8080 1480 1 4 1920 1080 1209.6 10 10
+dots <<END
+r1c1 1,303,1168 2,590,1187 4,307,1353 7,311,1537 8,596,1562
+r1c2 1,1101,1222 2,1414,1243 3,1738,1265 4,1103,1415 9,1735,1661
+r1c3 2,2317,1306 4,1972,1484 6,2666,1538 7,1969,1684 8,2309,1714
+r1c4 1,2930,1346 2,3307,1371 3,3667,1397 4,2924,1556 7,2917,1765
+END
+picks_out r1c4,3
