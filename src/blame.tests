@@ -1,15 +1,12 @@
 // Rule 6 of NOTES.md, for one mistake that the camera could bend to suit.
 import random
 import ./consensus { fit_panels }
-import ./dots { PanelDots }
-import ./faults
-import ./fit { WallFit }
-import ./lens { Bend, Correction }
+import ./lens { Bend }
 import ./photos {
-  Hang, mistype, photo_size, read_by_eye, shifted, some_dots, through_lens, usual_photo,
+  Hang, View, hung_true, mistype, photo_size, photograph, read_by_eye, shifted, some_dots,
+  through_lens, usual_photo,
 }
 import ./samples { sample_wall }
-import ./wall { Wall }
 
 fn named(wall: Wall, fitted: WallFit) -> List<Int> {
   List
@@ -57,4 +54,15 @@ test "of five or more exact dots, any that's mistyped is named, and spoils no se
     expect fitted.is_bend_known and fitted.bend == (bend else 0)
     expect_true_seams(wall, fitted, hangs)
   }
+}
+
+// Of a lone panel's corners and middle, a corner could be any of the three dots on its diagonal.
+// Only the middle is on both.
+test "a panel is set aside just when the dots can't show which of them is mistyped" {
+  wall = sample_wall(1, 1)
+  dot = each(1, 3, 5, 7, 9)
+  var seen = photograph(wall, hung_true(wall), View { side: 20.0 })
+  seen[0][dot - 1].at.x += 60.0
+  seen[0] = seen[0].filter(entered => entered.number is 1 | 3 | 5 | 7 | 9)
+  expect faults.is_set_aside(fit_panels(wall, seen).panels[0], wall.panel, 3.0) == (dot != 5)
 }

@@ -1,13 +1,16 @@
 // Chooses the witnesses: the panels that the camera and the typical panel are fitted to.
 //
+// If one mistake explains the misses, blame.stet settles it. The rest is for any other wall.
+//
 // The solver discounts a stray dot, but not a panel whose dots are wrong together. It bends the
 // camera to suit those, and then every panel looks poor. So panels are left out until the rest
-// agree. If they all agree from the start, the wall is fitted only once.
+// agree.
 //
 // Many wrong panels, such as those read from a second photo, can bend it so far that the sound ones
 // are left out. So if much of the wall still looks poor, witnesses are also gathered the other way,
 // starting from a pair, and the fit that clears more panels wins.
 import random
+import ./blame { Inquiry }
 import ./dots { PanelDots }
 import ./faults
 import ./fit { PanelFit, WallFit }
@@ -77,9 +80,9 @@ fn Evidence.narrowed(self, trial: Trial, most: Int) -> Trial? {
 fn panel_numbers(count: Int) -> List<Int> { List.filled_by(count, panel => panel) }
 
 // Starts from the whole wall, and leaves out up to half of it.
-fn Evidence.whittled(self) -> Trial {
+fn Evidence.whittled(self, take whole: Trial) -> Trial {
   half = @seen.size.ceil_div(2)
-  var trial = @trial(panel_numbers(@seen.size))
+  var trial = whole
   while not trial.is_agreed() and trial.witnesses.size > half {
     trial = @narrowed(trial, trial.witnesses.size - half) else break
   }
@@ -155,7 +158,10 @@ pub fn fit_panels(
   require seen.size == wall.panel_count()
 
   evidence = Evidence { wall, seen, tolerance, correction }
-  first = evidence.with_cleared(evidence.whittled())
+  whole = evidence.trial(panel_numbers(seen.size))
+  inquiry = Inquiry { wall, seen, tolerance, correction, whole: whole.fitted }
+  if inquiry.verdict() is some(fitted) { return fitted }
+  first = evidence.with_cleared(evidence.whittled(whole))
   if first.is_convincing() { return first.fitted }
   second = evidence.with_cleared(evidence.gathered() else return first.fitted)
   if second.beats(first) { second.fitted } else { first.fitted }

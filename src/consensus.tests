@@ -2,6 +2,7 @@
 import random
 import vectors { Vec2, vec2 }
 import ./dots { Dot }
+import ./fit { Typo }
 import ./lens { Bend }
 import ./photos {
   Hang, View, hung_true, mistype, photo_size, photograph, read_by_eye, shifted, some_dots,
@@ -244,9 +245,11 @@ test "a panel with one mistyped dot is still a witness, if it has a dot to spare
   wall = sample_wall(1, 3)
   var seen = photograph(wall, hung_true(wall), from_the_side)
   seen[1][4].at.x += 50.0
-  expect fit_panels(wall, seen) == fit.measure(wall, seen, [0, 1, 2])
+  expect fit_panels(wall, seen)
+    == fit.measure(wall, seen, [0, 1, 2], typo: Typo { panel: 1, index: 4 })
   seen[1] = seen[1].filter(dot => dot.number is 1 | 3 | 5 | 7 | 9)
-  expect fit_panels(wall, seen) == fit.measure(wall, seen, [0, 1, 2])
+  expect fit_panels(wall, seen)
+    == fit.measure(wall, seen, [0, 1, 2], typo: Typo { panel: 1, index: 2 })
   seen[1] = seen[1].filter(dot => dot.number != 9)
   expect fit_panels(wall, seen) == fit.measure(wall, seen, [0, 2])
 }

@@ -12,6 +12,7 @@ import ./layout { Offset, Pixels, Shift }
 import ./lens { Bend, BendPercent, Correction, Lens, PhotoSize }
 import ./median { low_median, median, median_point }
 import ./pattern { DotNumber }
+import ./scatter { Scatter }
 import ./scene { Pose, Sighting }
 import ./solver { Solution, Unknowns }
 import ./wall { Wall }
@@ -25,11 +26,20 @@ pub data PanelFit {
   miss_without_typo: F64,  // the next worst miss, if the panel has a dot to spare
 }
 
+// For a panel whose worst dot can't be taken for a typo.
+pub fn PanelFit.with_no_dot_to_spare(self) -> PanelFit {
+  PanelFit { ..self, miss_without_typo: @worst_miss }
+}
+
 pub data WallFit {
   panels: List<PanelFit>,
   bend: BendPercent,    // of the lens that they were fitted through, to two decimal places
   is_bend_known: Bool,  // false if it was measured from dots that any bend would suit
+  scatter: Scatter,
 }
+
+// A dot that has no say in the fit, by its position among its panel's dots.
+pub data Typo { panel: Int, index: Int }
 
 // The dots aren't a picture of this wall, as when they're all at one point.
 pub type NoFit {}
@@ -143,6 +153,7 @@ pub fn measure(
   seen: [PanelDots],
   witnesses: [Int],
   correction: Correction = :uncorrected,
+  typo: Typo? = none,
 ) -> WallFit {
   require seen.size == wall.panel_count(), witnesses.size > 0
 
@@ -168,7 +179,9 @@ pub fn measure(
   lens = starting_lens(correction, is_mirrored, middle, unit)
 
   unknowns: Unknowns = if correction is :measured(_) { :everything } else { :camera_and_poses }
-  solution = solve_from(panels, witnesses, lens, unknowns, reading_noise / unit)
+  var believed = copy panels
+  if typo is some(dot) { _ = believed[dot.panel].remove(dot.index) }
+  solution = solve_from(believed, witnesses, lens, unknowns, reading_noise / unit)
   poses = levelled(solution.poses, witnesses)
   offsets = offsets_of(wall, poses, witnesses)
   fits = List.filled_by(poses.size, panel => {
@@ -190,5 +203,12 @@ pub fn measure(
   // Some camera fits any four dots exactly, through any lens.
   is_bend_known =
     unknowns != :everything or witnesses.sum(panel => seen[panel].size) > dots.min_dots
-  WallFit { panels: fits, bend, is_bend_known }
+  heard =
+    witnesses.flat_map(panel => solution.misses(panel, believed[panel])).map(miss => miss * unit)
+  WallFit {
+    panels: fits,
+    bend,
+    is_bend_known,
+    scatter: scatter.of(heard, unknowns.count(witnesses.size)),
+  }
 }

@@ -169,6 +169,14 @@ pub type Unknowns =
   | camera_and_poses
   | poses_only
 
+pub fn Unknowns.count(self, panels: Int) -> Int {
+  4 * panels + match self {
+    :everything => 5
+    :camera_and_poses => 4
+    :poses_only => 0
+  }
+}
+
 // Takes one damped step, or returns none if the equations are singular. Poses are tied to each
 // other only through the camera, so they're eliminated one at a time (the Schur complement), and
 // the work is linear in the number of panels.

@@ -6,7 +6,8 @@ set -eu
 # The start of each "poor fit" line.
 named() { grep '^poor fit' report | cut -d ' ' -f 3-5; }
 
-# picks_out PANEL,DOT ARGUMENTS... checks that just that dot is named, and no panel is set aside.
+# picks_out PANEL,DOT ARGUMENTS... checks that just that dot is named, and that the rectangles are
+# as they are with it left blank.
 picks_out() {
   typo=$1
   shift
@@ -15,6 +16,8 @@ picks_out() {
   test "$code" = 1
   test "$(named)" = "${typo%,*}: dot ${typo#*,}"
   test "$(grep -c 'put in line' report)" = 0
+  grep -v "^$typo," dots.csv > blank.csv
+  "$PROGRAM" crop wall.json blank.csv --scale 1 "$@" 2> /dev/null | diff - crops.csv
 }
 
 # A spreadsheet's empty rows.
