@@ -176,3 +176,73 @@ r1c3 2,2317,1306 4,1972,1484 6,2666,1538 7,1969,1684 8,2309,1714
 r1c4 1,2930,1346 2,3307,1371 3,3667,1397 4,2924,1556 7,2917,1765
 END
 picks_out r1c4,3
+
+# r1c4 shows its pattern 5% too narrow, and the lens is perfect.
+wall 8080 1480 1 4 1920 1080 1209.6 10 10
+dots <<END
+r1c1 1,532.381,1244.872 2,849.747,1266.468 3,1152.924,1287.098
+r1c1 4,523.387,1417.564 5,842.220,1435.281 6,1146.742,1452.202
+r1c1 7,514.321,1591.664 8,834.633,1605.439 9,1140.511,1618.593
+r1c2 1,1359.487,1301.555 2,1640.540,1320.671 3,1909.744,1338.981
+r1c2 4,1354.190,1464.134 5,1636.407,1479.807 6,1906.683,1494.817
+r1c2 7,1348.852,1627.959 8,1632.244,1640.137 9,1903.600,1651.798
+r1c3 1,2093.912,1352.642 2,2344.535,1369.665 3,2585.163,1386.010
+r1c3 4,2091.560,1506.228 5,2343.116,1520.175 6,2584.604,1533.564
+r1c3 7,2089.191,1660.924 8,2341.687,1671.751 9,2584.042,1682.143
+r1c4 1,2762.208,1396.962 2,2975.601,1411.476 3,3181.317,1425.468
+r1c4 4,2762.262,1542.334 5,2976.367,1554.225 6,3182.744,1565.686
+r1c4 7,2762.315,1688.699 8,2977.138,1697.931 9,3184.181,1706.828
+END
+check 1 'lens bend 0.00% (measured)' dots.csv --scale 1 --photo 4000x3000 <<END
+panel,x,y,width,height
+r1c1,153,198,1920,1080
+r1c2,2103,199,1920,1080
+r1c3,4054,202,1920,1080
+r1c4,6007,199,1920,1080
+END
+test "$(named | cut -d ' ' -f 1)" = "r1c4:"
+grep -q 'put in line' report
+
+# The same wall with no wrong panel, through a real bend.
+wall 8080 1480 1 4 1920 1080 1209.6 10 10
+dots <<END
+r1c1 1,548.012,1247.589 2,857.354,1268.012 3,1156.026,1287.878
+r1c1 4,538.889,1418.429 5,849.693,1435.698 6,1149.733,1452.370
+r1c1 7,530.121,1590.689 8,842.291,1604.746 9,1143.617,1618.164
+r1c2 1,1360.869,1301.983 2,1640.818,1320.810 3,1909.759,1339.007
+r1c2 4,1355.487,1464.206 5,1636.639,1479.820 6,1906.687,1494.818
+r1c2 7,1350.229,1627.688 8,1632.517,1640.033 9,1903.615,1651.774
+r1c3 1,2093.898,1352.664 2,2344.311,1369.750 3,2584.165,1386.204
+r1c3 4,2091.556,1506.227 5,2342.921,1520.164 6,2583.642,1533.509
+r1c3 7,2089.177,1660.898 8,2341.447,1671.630 9,2582.993,1681.816
+r1c4 1,2748.686,1396.470 2,2971.107,1411.884 3,3183.779,1426.696
+r1c4 4,2748.733,1541.583 5,2971.886,1553.976 6,3185.216,1565.824
+r1c4 7,2748.626,1687.663 8,2972.476,1696.987 9,3186.436,1705.824
+END
+check 0 'lens bend -3.00% (measured)' dots.csv --scale 1 --photo 4000x3000 <<END
+panel,x,y,width,height
+r1c1,153,198,1920,1080
+r1c2,2103,199,1920,1080
+r1c3,4054,202,1920,1080
+r1c4,6007,199,1920,1080
+END
+
+# The narrow panel again, with dots that were read to the nearest pixel. The wall hangs true.
+wall 8080 1480 1 4 1920 1080 1209.6 10 10
+dots <<END
+r1c1 1,449,1304 2,820,1303 3,1173,1303 4,449,1500 5,822,1495
+r1c1 6,1177,1490 7,449,1699 8,824,1689 9,1181,1679
+r1c2 1,1414,1303 2,1740,1302 3,2051,1302 4,1419,1487 5,1747,1482
+r1c2 6,2059,1478 7,1425,1673 8,1754,1664 9,2068,1656
+r1c3 1,2264,1302 2,2552,1302 3,2828,1302 4,2273,1475 5,2563,1471
+r1c3 6,2840,1467 7,2283,1650 8,2574,1642 9,2852,1634
+r1c4 1,3031,1301 2,3275,1301 3,3509,1301 4,3043,1464 5,3288,1461
+r1c4 6,3524,1458 7,3056,1629 8,3302,1622 9,3538,1616
+END
+code=0
+"$PROGRAM" crop wall.json dots.csv --scale 1 --photo 4000x3000 > crops.csv 2> report || code=$?
+test "$code" = 1
+test "$(named | cut -d ' ' -f 1)" = "r1c4:"
+grep -q 'put in line' report
+grep -Eq '^lens bend -?0\.0' report
+awk -F , 'NR > 2 && ($2 - x - 1952) ^ 2 > 4 { exit 1 } { x = $2 }' crops.csv
