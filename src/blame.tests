@@ -1,9 +1,10 @@
 // Rule 6 of NOTES.md, for one mistake that the camera could bend to suit.
 import random
+import vectors { vec2 }
 import ./consensus { fit_panels }
 import ./lens { Bend }
 import ./photos {
-  Hang, View, hung_true, mistype, photo_size, photograph, read_by_eye, shifted, some_dots,
+  Hang, View, framed, hung_true, mistype, photo_size, photograph, read_by_eye, shifted, some_dots,
   through_lens, usual_photo,
 }
 import ./samples { sample_wall }
@@ -65,4 +66,98 @@ test "a panel is set aside just when the dots can't show which of them is mistyp
   seen[0][dot - 1].at.x += 60.0
   seen[0] = seen[0].filter(entered => entered.number is 1 | 3 | 5 | 7 | 9)
   expect faults.is_set_aside(fit_panels(wall, seen).panels[0], wall.panel, 3.0) == (dot != 5)
+}
+
+type Misshape = wide | tall | swung
+type RowLength = Int where 3 <= it <= 8
+
+// From 4% to 8% too large or too small one way, or swung by 3 to 6 degrees.
+fn misshapen(hang: Hang, misshape: Misshape, edit rng: random.Rng) -> Hang {
+  amount = (1.0 + rng.float()) * if rng.below(2) == 0 { -1.0 } else { 1.0 }
+  match misshape {
+    :wide => Hang { ..hang, stretch: vec2(1.0 + 0.04 * amount, 1.0) }
+    :tall => Hang { ..hang, stretch: vec2(1.0, 1.0 + 0.04 * amount) }
+    :swung => Hang { ..hang, swing: 3.0 * amount }
+  }
+}
+
+test "a panel that's well out of shape is named alone, and spoils no seam nor the bend" (
+  columns: RowLength,
+  misshape: Misshape,
+  bend: Bend,
+  seed: u32,
+) {
+  set_time_limit(120s)
+  wall = sample_wall(1, columns)
+  var rng = random.new(seed)
+  var hangs = shifted(wall, edit rng)
+  wrong = [0, columns - 1, rng.below(columns)][rng.below(3)]
+  hangs[wrong] = misshapen(hangs[wrong], misshape, edit rng)
+  seen = through_lens(usual_photo(wall, hangs, edit rng), F64(bend))
+  sound = List.filled_by(columns, panel => panel).filter(panel => panel != wrong)
+  truth = fit.measure(wall, seen, sound, :given(photo_size, bend)).panels[wrong]
+  if faults.severity(truth, wall.panel, 3.0) < 1.6 { return }  // README.md's limit is 1.5.
+  for correction in [Correction.measured(photo_size), :given(photo_size, bend)] {
+    fitted = fit_panels(wall, seen, correction: correction)
+    expect named(wall, fitted) == [wrong]
+      and faults.is_set_aside(fitted.panels[wrong], wall.panel, 3.0)
+    expect fitted.is_bend_known and fitted.bend == bend
+    expect_true_seams(wall, fitted, hangs)
+  }
+}
+
+test "with nine dots read to the nearest pixel, a narrow end panel has no say either" (
+  columns: RowLength,
+  bend: Bend,
+  seed: u32,
+) {
+  set_time_limit(120s)
+  wall = sample_wall(1, columns)
+  var rng = random.new(seed)
+  var hangs = shifted(wall, edit rng)
+  hangs[columns - 1].stretch.x = 0.95
+  seen = read_by_eye(through_lens(usual_photo(wall, hangs, edit rng), F64(bend)))
+  sound = List.filled_by(columns - 1, panel => panel)
+  fitted = fit_panels(wall, seen, correction: :measured(photo_size))
+  expect fitted == fit.measure(wall, seen, sound, :measured(photo_size))
+  expect named(wall, fitted) == [columns - 1]
+}
+
+test "of two panels that differ in shape, neither is followed, and the bend is still true" (
+  bend: Bend,
+  seed: u32,
+) {
+  wall = sample_wall(1, 2)
+  var rng = random.new(seed)
+  var hangs = shifted(wall, edit rng)
+  hangs[rng.below(2)] = misshapen(Hang {}, :wide, edit rng)
+  seen = through_lens(usual_photo(wall, hangs, edit rng), F64(bend))
+  fitted = fit_panels(wall, seen, correction: :measured(photo_size))
+  expect fitted.panels.all(fit => faults.is_set_aside(fit, wall.panel, 3.0))
+  expect fitted.is_bend_known and fitted.bend == bend
+}
+
+test "on a sound wall, reading noise gets no dot or panel left out" (
+  shape: Shape,
+  count: DotCount,
+  bend: Bend?,
+  seed: u32,
+) {
+  wall = sample_wall(shapes[shape].0, shapes[shape].1)
+  correction: Correction = if bend is none { :uncorrected } else { :measured(photo_size) }
+  var rng = random.new(seed)
+  photo = through_lens(usual_photo(wall, shifted(wall, edit rng), edit rng), F64(bend else 0))
+  seen = some_dots(read_by_eye(photo), count, edit rng)
+  everyone = List.filled_by(seen.size, panel => panel)
+  expect fit_panels(wall, seen, correction: correction)
+    == fit.measure(wall, seen, everyone, correction)
+}
+
+test "nor does a slight bend that isn't corrected for" {
+  wall = sample_wall(1, each(2..=4))
+  square_on =
+    framed(photograph(wall, hung_true(wall), View { side: each(0.0, 20.0) }), 0.9, vec2(0.0, 0.0))
+  seen = through_lens(square_on, each(-1.0, 1.0))
+  expect fit_panels(wall, seen)
+    == fit.measure(wall, seen, List.filled_by(seen.size, panel => panel))
 }
