@@ -1,13 +1,13 @@
 // Looks for one mistake that the fit of the whole wall has bent to suit.
 //
-// On a small wall, and above all in a single row, the camera can take up much of a mistake. The
-// misses are then spread over sound dots and sound panels. So the wall is fitted again without each
-// suspect, to see if that makes the others fit far better. If the dots can't choose between
-// suspects, each one's panel is set aside.
+// On a small wall, and above all in a single row, the camera and the bend can take up much of a
+// mistake. The misses are then spread over sound dots and sound panels. So the wall is fitted again
+// without each suspect, to see if that makes the others fit far better. If the dots can't choose
+// between suspects, each one's panel is set aside.
 import ./dots { PanelDots }
 import ./faults
 import ./fit { PanelFit, Typo, WallFit }
-import ./lens { Correction }
+import ./lens { BendPercent, Correction }
 import ./pattern { DotNumber }
 import ./wall { Wall }
 
@@ -32,6 +32,9 @@ const small_share = 0.05
 
 // An account that noise would give this many times as often as the best one is no rival to it.
 const decisive_odds = 100.0
+
+// Rivals agree on the bend if they're this close.
+const same_bend: BendPercent = 0.5
 
 // `whole` is the fit in which every dot has a say.
 pub data Inquiry {
@@ -98,18 +101,35 @@ fn Inquiry.accounts(self) -> List<Account> {
   of_typos + of_panels
 }
 
-// Whether an account is good enough to overrule the fit of the whole wall.
-fn Inquiry.is_convinced_by(self, account: Account) -> Bool {
-  if not account.is_typo or @severity(account.suspect()) <= least_severity { return false }
-  is_far_better = account.fitted.scatter.share_of(@whole.scatter) < small_share
-  if is_far_better and @whole.scatter.worst > max(@tolerance, faults.default_tolerance) {
-    return true
-  }
-
-  account.log_chance < most_chance.ln() and (@correction is :measured(_) or is_far_better)
+// Either of just two panels fits better alone, so that can't show which of them is wrong.
+fn Inquiry.leaves_one_panel(self, account: Account) -> Bool {
+  @seen.size == 2 and not account.is_typo
 }
 
-// Fits the wall without any of these accounts' panels, and has each of those set aside.
+// Whether an account is good enough to overrule the fit of the whole wall.
+fn Inquiry.is_convinced_by(self, account: Account) -> Bool {
+  if @severity(account.suspect()) <= least_severity { return false }
+  is_far_better = account.fitted.scatter.share_of(@whole.scatter) < small_share
+  is_plainly_wrong = @whole.scatter.worst > max(@tolerance, faults.default_tolerance)
+  if is_far_better and is_plainly_wrong { return true }
+  account.log_chance < most_chance.ln()
+    and (@correction is :measured(_) or (is_far_better and not @leaves_one_panel(account)))
+}
+
+fn Inquiry.is_rival(self, account: Account, best: Account) -> Bool {
+  account.log_chance <= best.log_chance + decisive_odds.ln()
+    or (@leaves_one_panel(account) and @leaves_one_panel(best))
+}
+
+// Whether the bend depends on which panel is the wrong one.
+fn dispute_bend(first: Account, second: Account) -> Bool {
+  first.panel != second.panel
+    and (not second.fitted.is_bend_known
+      or (first.fitted.bend - second.fitted.bend).abs() > same_bend)
+}
+
+// Fits the wall without any of these accounts' panels, and has each of those set aside. The best
+// account is first.
 fn Inquiry.setting_aside(self, accounts: [Account]) -> WallFit? {
   witnesses = @all_but(accounts.map(account => account.panel))
   var fitted = if witnesses.is_empty() {
@@ -123,6 +143,8 @@ fn Inquiry.setting_aside(self, accounts: [Account]) -> WallFit? {
     if not faults.is_set_aside(shown, @wall.panel, @tolerance) {
       shown = account.suspect().with_no_dot_to_spare()
     }
+
+    if dispute_bend(accounts[0], account) { fitted.is_bend_known = false }
   }
 
   fitted
@@ -133,8 +155,7 @@ pub fn Inquiry.verdict(self) -> WallFit? {
   accounts = @accounts().sorted_by(account => account.log_chance)
   best = try accounts.first()
   if not @is_convinced_by(best) { return none }
-  contenders =
-    accounts.filter(account => account.log_chance <= best.log_chance + decisive_odds.ln())
+  contenders = accounts.filter(account => @is_rival(account, best))
   if contenders.size == 1 and best.is_typo and @seen[best.panel].size > dots.min_dots {
     return best.fitted
   }

@@ -34,7 +34,7 @@ pub fn PanelFit.with_no_dot_to_spare(self) -> PanelFit {
 pub data WallFit {
   panels: List<PanelFit>,
   bend: BendPercent,    // of the lens that they were fitted through, to two decimal places
-  is_bend_known: Bool,  // false if it was measured from dots that any bend would suit
+  is_bend_known: Bool,  // false if it was measured from dots that other bends would suit too
   scatter: Scatter,
 }
 

@@ -419,13 +419,16 @@ test "no bend is made up from four dots, when a wall's other panel doesn't fit" 
   })
 }
 
-test "if either of two panels may be the wrong one, and that changes the bend, it's refused" with scenarios {
+test "if either of two panels may be the wrong one, and that changes the bend, it's refused"
+    with scenarios {
   with_tool(() => {
     resize_wall(1, 2)
     hangs = [Hang {}, Hang { stretch: vec2(0.95, 1.0) }]
     seen = [bent_photo_of(hangs, -4.0)[0], bent_photo_of(hangs, -2.0)[1]]
     result = crop_from(seen, "--photo 6000x4000")
-    expect result.exit_code == 2 and result.stdout == "" and not result.stderr.contains("(measured)")
+    expect result.exit_code == 2
+      and result.stdout == ""
+      and not result.stderr.contains("(measured)")
     expect poor_lines(result).size == 2
     expect result.stderr.ends_with("give a known bend with --bend\n")
     given = crop_from(seen, "--photo 6000x4000 --bend -4")

@@ -7,8 +7,16 @@ import ./lens { PhotoSize }
 import ./wall { Wall }
 
 // How a panel really hangs. The tilt is in degrees, and the offset in panel pixels. A picture
-// that's out of shape has a `stretch` across and down, and `swing` turns it out of the wall's plane.
-pub data Hang { tilt: F64 = 0.0, scale: F64 = 1.0, x: F64 = 0.0, y: F64 = 0.0, stretch: Vec2<F64> = vec2(1.0, 1.0), swing: F64 = 0.0 }
+// that's out of shape has a `stretch` across and down, and `swing` turns it out of the wall's
+// plane.
+pub data Hang {
+  tilt: F64 = 0.0,
+  scale: F64 = 1.0,
+  x: F64 = 0.0,
+  y: F64 = 0.0,
+  stretch: Vec2<F64> = vec2(1.0, 1.0),
+  swing: F64 = 0.0,
+}
 
 // How far the photographer is to one side and above, and how the camera is rolled, in degrees. The
 // distance from the wall's middle is in lengths of its longer side.
@@ -46,7 +54,8 @@ pub fn photograph(wall: Wall, hangs: [Hang], view: View) -> List<PanelDots> {
   (pitch_x, pitch_y) = pitch(wall)
   List.filled_by(hangs.size, panel => List.filled_by(9, index => {
     hang = hangs[panel]
-    (along, behind) = turn(from_middle(wall.panel.width, index % 3) * hang.stretch.x, 0.0, hang.swing)
+    (along, behind) =
+      turn(from_middle(wall.panel.width, index % 3) * hang.stretch.x, 0.0, hang.swing)
     (dx, dy) = turn(along, from_middle(wall.panel.height, index / 3) * hang.stretch.y, hang.tilt)
     x = pitch_x * (F64(panel % wall.columns) - F64(wall.columns - 1) / 2.0) + hang.x
     y = pitch_y * (F64(panel / wall.columns) - F64(wall.rows - 1) / 2.0) + hang.y
