@@ -137,6 +137,21 @@ test "of two panels that differ in shape, neither is followed, and the bend is s
   expect fitted.is_bend_known and fitted.bend == bend
 }
 
+test "with five dots each, that doesn't pass for one mistyped dot and a bend" {
+  wall = sample_wall(1, 2)
+  entered = each(["13469", "12378"], ["24578", "35678"], ["23458", "12457"], ["14578", "12369"])
+  var hangs = hung_true(wall)
+  hangs[each(0, 1)].stretch = each(vec2(0.95, 1.0), vec2(1.0, 1.08))
+  var seen = framed(photograph(wall, hangs, View { side: each(-20.0, 10.0) }), 0.8, vec2(0.0, 0.0))
+  for panel in 0..2 {
+    seen[panel] = seen[panel].filter(dot => entered[panel].contains("{dot.number}"))
+  }
+
+  fitted = fit_panels(wall, seen, correction: :measured(photo_size))
+  expect fitted.panels.all(fit => faults.is_set_aside(fit, wall.panel, 3.0))
+  expect not fitted.is_bend_known or fitted.bend == 0
+}
+
 test "on a sound wall, reading noise gets no dot or panel left out" (
   shape: Shape,
   count: DotCount,
