@@ -26,6 +26,9 @@ const least_severity = 1.5
 // Reading noise alone has to be less likely than this to have made the others fit so much better.
 const most_chance = 1e-4
 
+// Or less likely than this, to rule out that either of two panels is wrong as a whole.
+const certain_chance = 1e-10
+
 // A lens that isn't corrected for leaves misses that aren't noise, and they shrink when any panel
 // is left out. But seldom to this share of their squares.
 const small_share = 0.05
@@ -117,8 +120,11 @@ fn Inquiry.is_convinced_by(self, account: Account) -> Bool {
 }
 
 fn Inquiry.is_rival(self, account: Account, best: Account) -> Bool {
+  // With a bend to help, a few dots of a panel that's out of shape can pass for a typo.
+  may_be_a_panel =
+    not best.is_typo or (@correction is :measured(_) and best.log_chance > certain_chance.ln())
   account.log_chance <= best.log_chance + decisive_odds.ln()
-    or (@leaves_one_panel(account) and @leaves_one_panel(best))
+    or (@leaves_one_panel(account) and may_be_a_panel)
 }
 
 // Whether the bend depends on which panel is the wrong one.
@@ -154,8 +160,8 @@ fn Inquiry.setting_aside(self, accounts: [Account]) -> WallFit? {
 pub fn Inquiry.verdict(self) -> WallFit? {
   accounts = @accounts().sorted_by(account => account.log_chance)
   best = try accounts.first()
-  if not @is_convinced_by(best) { return none }
   contenders = accounts.filter(account => @is_rival(account, best))
+  if not contenders.any(account => @is_convinced_by(account)) { return none }
   if contenders.size == 1 and best.is_typo and @seen[best.panel].size > dots.min_dots {
     return best.fitted
   }
