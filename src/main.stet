@@ -28,7 +28,8 @@ data CropOptions {
   tolerance: Tolerance = faults.default_tolerance,
   // the uncropped photo's size in pixels, to measure the lens's bend and correct for it
   photo: PhotoSize?,
-  bend: Bend?,    // the lens's known bend, negative for a barrel (default: measure it)
+  // the lens's known bend, from -10 to 10, negative for a barrel (default: measure it)
+  bend: Bend?,
   scale: Scale?,  // source pixels for each panel pixel (default: fill the source)
   // move a panel's rectangle by whole source pixels, as in r1c2:3,-2 (once for each panel)
   nudges: List<Nudge>,

@@ -469,6 +469,15 @@ test "--photo and --bend are refused if they're out of place or have a bad value
   })
 }
 
+test "a bend that's out of range points to --help, which gives the range" with scenarios {
+  with_tool(() => {
+    result = run_command("crop wall.json dots.csv --photo 6000x4000 --bend 10.01")
+    expect result.stderr.ends_with("(see --help)\n")
+    help = run_command("crop --help").stdout
+    expect help.lines().any(line => line.contains("--bend") and line.contains("-10 to 10"))
+  })
+}
+
 test "nudges move just their own crops, and are listed in reading order after the scale"
     with scenarios {
   nudges = "--nudge R2C2:+1000,+4 --nudge r1c2:0,-0 --nudge=r1c1:-7,-1000"
