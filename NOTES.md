@@ -1,10 +1,7 @@
 # Notes
 
 ## Open questions for the owner
-1. **What if a nudge would put a rectangle outside the source, or over another?** The ticket
-   doesn't say. Decided: rules 1 and 2 stand, and rule 11 forbids a shorter move, so it's refused
-   with exit code 2 and the panels are named. A wall that fills its source has little or no room at
-   its edges, so an outward nudge there needs a smaller `--scale`.
+None.
 
 ## Rules that must always hold
 1. No source pixel is shown on two panels.
@@ -16,7 +13,9 @@
 5. The gap between neighbours is the bezel width to the nearest pixel, and differs from that only by
    how far the panels were found to hang out of place, and by their nudges.
 6. A panel whose dots don't fit is named, and doesn't spoil the fit of the others, through a bent
-   lens too.
+   lens too. One wrong panel or mistyped dot, well past the limits, doesn't spoil the bend or the
+   other panels' rectangles. It's named or the wall is refused, except within the limits that
+   README.md gives under "One mistake on a small wall".
 7. Where the dots of a panel that's set aside would put it is used for no rectangle, and not for the
    scale.
 8. A panel is never set aside without being named, and the exit code is then never 0.
@@ -27,6 +26,8 @@
 11. Whenever rectangles are written, each is the one that it would be without `--nudge`, moved by
     exactly its own nudge, and the exit code is the same.
 12. A wall that's refused without `--nudge` is refused with it too.
+13. A wall that hangs true, with all its dots exact and a perfect lens, has no panel named, however
+    long its rows.
 
 ## Other rules
 - When a panel hangs out of place and isn't set aside, the picture wins over the gap. Its rectangle
@@ -35,7 +36,7 @@
 - A fitted edge is the panel's place in the grid of rounded sizes and rounded gaps, plus its fitted
   offset. So edges may drift from their true places along a row, but there's no step at a seam.
 - A wall is one model of panel, with square pixels, so there is one resolution and one set of four
-  bezel widths. The photo finds seams that are wider than that.
+  bezel widths. The photo finds a seam that's wider than that.
 - A measured bend is used in full, and rounded to two decimal places only to report it and to check
   its range. So giving it back with `--bend` can change the table a little.
 - The nine dots that measuring a bend needs include those of a panel that's then left out. So on a
@@ -47,15 +48,22 @@
   The same goes for a wall whose two halves disagree.
 - A poor panel has no say in the perspective, the bend or the median, unless its only fault is one
   stray dot of five or more. So `--tolerance` can change the fit. At most half of the panels are
-  left out.
+  left out, unless the dots can't show which of them has the wall's one mistake.
+- A panel that looks sound while it's left out, but would bend the camera if it had a say, stays out
+  and isn't named for that.
+- A panel that's set aside because it may be the wrong one is shown in the table, and on its line,
+  as it would be if it were. If every panel is, any bend is the one from the likeliest explanation.
 - Halves round away from zero. Offsets are kept to a thousandth of a panel pixel before rounding.
 - A measured offset is cut off at a billion pixels.
 - If rectangles would share pixels, the wall is refused, and no edge is moved by more than half a
   pixel to make room. That holds even if a photo's noise is the cause, as it can be with thin bezels
   or none, so use the even grid there.
 - A nudge's panel may be written in capitals, as in the dots file, so R1C2 is the same as r1c2.
-- A nudge for an unknown or repeated panel is refused before the dots are read. One that has no room
-  is refused after the table and the poor fits, with no `scale` or `nudged` line.
+- A nudge that would put a rectangle outside the source, or over another, is refused with exit code
+  2, and the panels are named. It's never shortened. That comes after the table and the poor fits,
+  with no `scale` or `nudged` line.
+- A nudge for an unknown or repeated panel is refused before the dots are read.
+- An empty row of the dots file may have any number of cells, hold spaces, or be above the header.
 - The photo may be turned or mirrored, so y may be measured up or down.
 - `pattern` replaces its pictures, but never a dots.csv. `crop` refuses to write over its inputs.
 - A wall has at most 256 rows and 256 columns. The other ranges, all far beyond real hardware, are

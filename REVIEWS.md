@@ -1,4 +1,6 @@
 # Reviews
+Bugs 1 to 5 below have since been fixed, and their inputs are in test/rows.sh. README.md gives the
+limits that the owner accepted.
 
 ## 2027-01-07, at 7e82c16
 **Tried,** in the built program, with simulated photos and no real one:
