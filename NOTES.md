@@ -1,8 +1,5 @@
 # Notes
 
-## Open questions for the owner
-None.
-
 ## Rules that must always hold
 1. No source pixel is shown on two panels.
 2. Every rectangle lies inside the source frame.
@@ -12,36 +9,28 @@ None.
    rounding.
 5. The gap between neighbours is the bezel width to the nearest pixel, and differs from that only by
    how far the panels were found to hang out of place, and by their nudges.
-6. A panel whose dots don't fit is named, and doesn't spoil the fit of the others, through a bent
-   lens too. One wrong panel or mistyped dot, well past the limits, doesn't spoil the bend or the
-   other panels' rectangles. It's named or the wall is refused, except within the limits that
-   README.md gives under "One mistake on a small wall".
-7. Where the dots of a panel that's set aside would put it is used for no rectangle, and not for the
-   scale.
-8. A panel is never set aside without being named, and the exit code is then never 0.
-9. With `--photo`, on a wall of two or more panels with all their dots read exactly, any bend from
+6. A panel whose dots don't fit, or that's set aside, is named, and the exit code is then never 0.
+   It spoils neither the bend nor the other panels' fits, through a bent lens too. If it's set
+   aside, where its dots would put it is used for no rectangle, and not for the scale. One wrong
+   panel or mistyped dot that's well past the limits is named or the wall is refused, except within
+   the limits that README.md gives under "One mistake on a small wall".
+7. A wall that hangs true, with all its dots exact and a perfect lens, has no panel named, however
+   long its rows.
+8. With `--photo`, on a wall of two or more panels with all their dots read exactly, any bend from
    -10% to 10% gives the fit that a perfect lens would, to a tenth of a panel pixel.
-10. No rectangle is worked out from a bend that isn't reported, or that's reported as outside that
-    range.
-11. Whenever rectangles are written, each is the one that it would be without `--nudge`, moved by
-    exactly its own nudge, and the exit code is the same.
-12. A wall that's refused without `--nudge` is refused with it too.
-13. A wall that hangs true, with all its dots exact and a perfect lens, has no panel named, however
-    long its rows.
+9. No rectangle is worked out from a bend that isn't reported, or that's reported as outside -10% to
+   10%.
+10. A run with `--nudge` writes rectangles only if the run without it would. It then has the same
+    exit code, and each rectangle is moved by exactly its own nudge.
 
 ## Other rules
-- When a panel hangs out of place and isn't set aside, the picture wins over the gap. Its rectangle
-  follows it, so the gap is the rounded bezel width plus the whole pixels by which the two panels
-  were moved apart. Without a dots file or a nudge, every gap is exactly the rounded bezel width.
-- A fitted edge is the panel's place in the grid of rounded sizes and rounded gaps, plus its fitted
-  offset. So edges may drift from their true places along a row, but there's no step at a seam.
 - A wall is one model of panel, with square pixels, so there is one resolution and one set of four
   bezel widths. The photo finds a seam that's wider than that.
-- A measured bend is used in full, and rounded to two decimal places only to report it and to check
-  its range. So giving it back with `--bend` can change the table a little.
-- The nine dots that measuring a bend needs include those of a panel that's then left out. So on a
-  1 by 3 wall with four dots each and one wrong panel, the bend comes from eight.
-- When a bend is refused after the fit, the table and the poor fits are still printed first.
+- A wall has at most 256 rows and 256 columns. The other ranges, all far beyond real hardware, are
+  at the top of src/wall.stet, and millimetres have at most three decimal places.
+- The photo may be turned or mirrored, so y may be measured up or down.
+- An empty row of the dots file may have any number of cells, hold spaces, or be above the header.
+- A panel's name may be written in capitals, in the dots file or in a nudge.
 - Tilt, scale and offset are measured against the wall's median panel, since a photo has no level or
   ruler. So a single panel always fits as true, and of two that disagree, either or both may get the
   blame. They share a difference in tilt or size, so neither is named until it's twice the limit.
@@ -53,18 +42,14 @@ None.
   and isn't named for that.
 - A panel that's set aside because it may be the wrong one is shown in the table, and on its line,
   as it would be if it were. If every panel is, any bend is the one from the likeliest explanation.
-- Halves round away from zero. Offsets are kept to a thousandth of a panel pixel before rounding.
-- A measured offset is cut off at a billion pixels.
-- If rectangles would share pixels, the wall is refused, and no edge is moved by more than half a
-  pixel to make room. That holds even if a photo's noise is the cause, as it can be with thin bezels
-  or none, so use the even grid there.
-- A nudge's panel may be written in capitals, as in the dots file, so R1C2 is the same as r1c2.
-- A nudge that would put a rectangle outside the source, or over another, is refused with exit code
-  2, and the panels are named. It's never shortened. That comes after the table and the poor fits,
+- The nine dots that measuring a bend needs include those of a panel that's then left out. So on a
+  1 by 3 wall with four dots each and one wrong panel, the bend comes from eight.
+- A measured bend is used in full, and rounded to two decimal places only to report it and to check
+  its range. So giving it back with `--bend` can change the table a little.
+- Offsets are kept to a thousandth of a panel pixel before rounding, and are cut off at a billion
+  pixels.
+- No edge is moved to make room, even if a photo's noise is why two rectangles would share pixels,
+  and no nudge is shortened. The wall is refused.
+- A nudge for an unknown or repeated panel is refused before the dots are read. A bend that's
+  refused after the fit, or a nudge that has no room, is refused after the table and the poor fits,
   with no `scale` or `nudged` line.
-- A nudge for an unknown or repeated panel is refused before the dots are read.
-- An empty row of the dots file may have any number of cells, hold spaces, or be above the header.
-- The photo may be turned or mirrored, so y may be measured up or down.
-- `pattern` replaces its pictures, but never a dots.csv. `crop` refuses to write over its inputs.
-- A wall has at most 256 rows and 256 columns. The other ranges, all far beyond real hardware, are
-  at the top of src/wall.stet, and millimetres have at most three decimal places.
