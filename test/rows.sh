@@ -3,18 +3,13 @@
 set -eu
 . "$(dirname "$0")/helpers.sh"
 
-# The start of each "poor fit" line.
-named() { grep '^poor fit' report | cut -d ' ' -f 3-5; }
-
 # picks_out PANEL,DOT ARGUMENTS... checks that just that dot is named, and that the rectangles are
 # as they are with it left blank.
 picks_out() {
   typo=$1
   shift
-  code=0
-  "$PROGRAM" crop wall.json dots.csv --scale 1 "$@" > crops.csv 2> report || code=$?
-  test "$code" = 1
-  test "$(named)" = "${typo%,*}: dot ${typo#*,}"
+  crop 1 dots.csv --scale 1 "$@"
+  test "$(named_dots)" = "${typo%,*}: dot ${typo#*,}"
   test "$(grep -c 'put in line' report)" = 0
   grep -v "^$typo," dots.csv > blank.csv
   "$PROGRAM" crop wall.json blank.csv --scale 1 "$@" 2> /dev/null | diff - crops.csv
@@ -84,7 +79,7 @@ r1c2,2103,198,1920,1080
 r1c3,4053,198,1920,1080
 r1c4,6007,198,1920,1080
 END
-test "$(named)" = "r1c4: dot 1"
+test "$(named_dots)" = "r1c4: dot 1"
 
 # r1c3's dot 3 is 50 too far right.
 wall 6160 1480 1 3 1920 1080 1209.6 10 10
@@ -102,7 +97,7 @@ r1c1,168,204,1920,1080
 r1c2,2126,195,1920,1080
 r1c3,4072,195,1920,1080
 END
-test "$(named)" = "r1c3: dot 3"
+test "$(named_dots)" = "r1c3: dot 3"
 
 # The same two faults, with dots that were read to the nearest pixel.
 wall 8080 1480 1 4 1920 1080 1209.6 10 10
@@ -136,7 +131,7 @@ panel,x,y,width,height
 r1c1,184,200,1920,1080
 r1c2,2136,200,1920,1080
 END
-test "$(named)" = "r1c1: dot 9"
+test "$(named_dots)" = "r1c1: dot 9"
 
 # On four, r1c4's dot 9 is 30 too far right.
 wall 8080 1480 1 4 1920 1080 1209.6 10 10
@@ -157,7 +152,7 @@ r1c2,2100,203,1920,1080
 r1c3,4048,200,1920,1080
 r1c4,6004,200,1920,1080
 END
-test "$(named)" = "r1c4: dot 9"
+test "$(named_dots)" = "r1c4: dot 9"
 
 # The same fault, with dots that were read to the nearest pixel.
 wall 4240 1480 1 2 1920 1080 1209.6 10 10
@@ -200,7 +195,7 @@ r1c2,2103,199,1920,1080
 r1c3,4054,202,1920,1080
 r1c4,6007,199,1920,1080
 END
-test "$(named | cut -d ' ' -f 1)" = "r1c4:"
+test "$(named_panels)" = "r1c4:"
 grep -q 'put in line' report
 
 # The same wall with no wrong panel, through a real bend.
@@ -239,10 +234,8 @@ r1c3 6,2840,1467 7,2283,1650 8,2574,1642 9,2852,1634
 r1c4 1,3031,1301 2,3275,1301 3,3509,1301 4,3043,1464 5,3288,1461
 r1c4 6,3524,1458 7,3056,1629 8,3302,1622 9,3538,1616
 END
-code=0
-"$PROGRAM" crop wall.json dots.csv --scale 1 --photo 4000x3000 > crops.csv 2> report || code=$?
-test "$code" = 1
-test "$(named | cut -d ' ' -f 1)" = "r1c4:"
+crop 1 dots.csv --scale 1 --photo 4000x3000
+test "$(named_panels)" = "r1c4:"
 grep -q 'put in line' report
 grep -Eq '^lens bend -?0\.0' report
 awk -F , 'NR > 2 && ($2 - x - 1952) ^ 2 > 4 { exit 1 } { x = $2 }' crops.csv
