@@ -1,5 +1,5 @@
 #!/bin/sh
-# Runs the owner's cases for a lens that bends straight lines through the built program.
+# Measuring a lens's bend, and correcting for it.
 set -eu
 . "$(dirname "$0")/helpers.sh"
 
@@ -130,18 +130,26 @@ r2c2 7,2220.682,2246.930 8,2831.395,2226.728 9,3392.254,2196.403
 END
 check 2 '-12.00%' dots.csv --photo 4000x3000 --scale 1 < /dev/null
 
-# With no panel to count in its column, a panel that's set aside gets the whole wall's median.
-wall 1700 500 1 2 800 400 800 5 5
+# A real bend on a row of four isn't blamed on a panel at its end.
+wall 8080 1480 1 4 1920 1080 1209.6 10 10
 dots <<END
-r1c1 1,200.000,150.000 2,500.000,150.000 3,800.000,150.000
-r1c1 4,200.000,300.000 5,500.000,300.000 6,800.000,300.000
-r1c1 7,200.000,450.000 8,500.000,450.000 9,800.000,450.000
-r1c2 1,990.000,350.000 2,1290.000,350.000 3,1590.000,350.000
-r1c2 4,990.000,500.000 5,1290.000,500.000 6,1590.000,500.000
-r1c2 7,990.000,650.000 8,1290.000,650.000 9,1590.000,650.000
+r1c1 1,548.012,1247.589 2,857.354,1268.012 3,1156.026,1287.878
+r1c1 4,538.889,1418.429 5,849.693,1435.698 6,1149.733,1452.370
+r1c1 7,530.121,1590.689 8,842.291,1604.746 9,1143.617,1618.164
+r1c2 1,1360.869,1301.983 2,1640.818,1320.810 3,1909.759,1339.007
+r1c2 4,1355.487,1464.206 5,1636.639,1479.820 6,1906.687,1494.818
+r1c2 7,1350.229,1627.688 8,1632.517,1640.033 9,1903.615,1651.774
+r1c3 1,2093.898,1352.664 2,2344.311,1369.750 3,2584.165,1386.204
+r1c3 4,2091.556,1506.227 5,2342.921,1520.164 6,2583.642,1533.509
+r1c3 7,2089.177,1660.898 8,2341.447,1671.630 9,2582.993,1681.816
+r1c4 1,2748.686,1396.470 2,2971.107,1411.884 3,3183.779,1426.696
+r1c4 4,2748.733,1541.583 5,2971.886,1553.976 6,3185.216,1565.824
+r1c4 7,2748.626,1687.663 8,2972.476,1696.987 9,3186.436,1705.824
 END
-check 1 'r1c2:' dots.csv --scale 1 <<END
+check 0 'lens bend -3.00% (measured)' dots.csv --scale 1 --photo 4000x3000 <<END
 panel,x,y,width,height
-r1c1,45,50,800,400
-r1c2,855,50,800,400
+r1c1,153,198,1920,1080
+r1c2,2103,199,1920,1080
+r1c3,4054,202,1920,1080
+r1c4,6007,199,1920,1080
 END

@@ -1,5 +1,5 @@
 #!/bin/sh
-# Runs the owner's cases for nudges through the built program.
+# Moving single rectangles with --nudge.
 set -eu
 . "$(dirname "$0")/helpers.sh"
 
@@ -74,7 +74,7 @@ r3c2,847,862,800,400
 r3c3,1661,855,800,400
 END
 
-# The same goes for a photo through a bent lens.
+# A nudge also follows a fit through a bent lens, and leaves the exit code as it is.
 bent_photo_with_two_mistakes
 check 1 'nudged r1c3 by -2,1' dots.csv --photo 4000x3000 --scale 1 --nudge r1c3:-2,1 <<END
 panel,x,y,width,height
