@@ -33,3 +33,12 @@ cp "$example/dots.csv" dots.csv
 ln -s dots.csv link.csv
 check 2 'would overwrite an input' dots.csv -o link.csv < /dev/null
 cmp "$example/dots.csv" dots.csv
+
+# A form that's been started is left as it is.
+wall 1700 900 2 2 800 400 800 5 5
+mkdir out
+printf 'panel,dot,x,y\nr1c1,1,300,150\n' | tee started.csv > out/dots.csv
+"$PROGRAM" pattern wall.json out > printed 2> report
+test ! -s printed
+grep -q 'dots.csv is already there' report
+cmp started.csv out/dots.csv

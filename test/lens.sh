@@ -153,3 +153,23 @@ r1c2,2103,199,1920,1080
 r1c3,4054,202,1920,1080
 r1c4,6007,199,1920,1080
 END
+
+# Either of two panels may be the wrong one, and the bend depends on which it is.
+wall 1700 500 1 2 800 400 800 5 5
+dots <<END
+r1c1 1,845.684,1116.694 2,1312.334,1152.703 3,1824.842,1193.237
+r1c1 4,840.179,1380.148 5,1303.211,1427.996 6,1811.308,1480.501
+r1c1 7,835.793,1639.778 8,1294.901,1698.992 9,1798.197,1762.960
+r1c2 1,2241.259,1226.782 2,2804.827,1272.863 3,3415.807,1323.518
+r1c2 4,2223.781,1523.125 5,2781.631,1580.771 6,3386.009,1643.226
+r1c2 7,2206.486,1814.280 8,2758.391,1883.016 9,3355.872,1956.766
+END
+check 2 'give a known bend with --bend' dots.csv --scale 1 --photo 4000x3000 < /dev/null
+grep -q 'too few dots fit' report
+
+# With the bend given, both are set aside.
+check 1 'poor fit: r1c1:' dots.csv --scale 1 --photo 4000x3000 --bend -4 <<END
+panel,x,y,width,height
+r1c1,45,50,800,400
+r1c2,855,50,800,400
+END

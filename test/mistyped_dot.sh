@@ -96,6 +96,44 @@ r1c4,6004,200,1920,1080
 END
 test "$(named_dots)" = "r1c4: dot 9"
 
+# A lone panel's dot 3 is 80 out, with no other panel to hold the camera steady.
+wall 901 501 1 1 800 400 800 5 5
+dots <<END
+r1c1 1,742.731,934.612 2,2022.501,855.645 3,2901.777,796.453
+r1c1 4,764.673,1679.600 5,2000.000,1500.000 6,2934.754,1364.100
+r1c1 7,785.026,2370.658 8,1978.909,2103.969 9,2890.329,1900.377
+END
+check 1 'poor fit' dots.csv --scale 1 <<END
+panel,x,y,width,height
+r1c1,50,50,800,400
+END
+grep -qxF 'poor fit: r1c1: dot 3 is 80.0 photo px from its fitted place' report
+
+# A slip of 2 pixels is named at a lower tolerance.
+wall 1700 900 2 2 800 400 800 5 5
+dots <<END
+r1c1 1,550.123,640.668 2,1205.499,707.210 3,1819.137,769.514
+r1c1 4,528.655,960.740 5,1189.148,1017.132 6,1807.304,1069.909
+r1c1 7,506.888,1285.295 8,1172.577,1331.249 9,1795.316,1374.239
+r1c2 1,2225.939,810.818 2,2777.241,866.793 3,3296.213,919.485
+r1c2 4,2216.955,1104.884 5,2771.932,1152.267 6,3294.169,1196.854
+r1c2 7,2207.856,1402.717 8,2766.558,1441.286 9,3292.101,1477.565
+r2c1 1,490.730,1526.205 2,1160.281,1564.318 3,1786.425,1599.960
+r2c1 4,468.426,1858.755 5,1143.315,1887.912 6,1774.161,1911.296
+r2c1 7,445.803,2196.053 8,1126.115,2211.941 9,1761.733,2226.786
+r2c2 1,2208.645,1630.054 2,2769.718,1661.806 3,3297.354,1691.665
+r2c2 4,2199.392,1934.543 5,2764.273,1957.083 6,3295.284,1978.272
+r2c2 7,2190.019,2243.001 8,2758.759,2256.090 9,3293.188,2268.390
+END
+check 1 'poor fit' dots.csv --scale 1 --tolerance 1 <<END
+panel,x,y,width,height
+r1c1,43,43,800,400
+r1c2,853,43,800,400
+r2c1,43,453,800,400
+r2c2,857,456,800,400
+END
+grep -qxF 'poor fit: r2c1: dot 5 is 2.0 photo px from its fitted place' report
+
 # From here on, the dots are read to the nearest pixel.
 
 # r1c1's dot 7 is 50 too far right, through a pincushion of 6%.

@@ -89,8 +89,20 @@ r3c2,849,860,800,400
 r3c3,1661,860,800,400
 END
 
-# The wall has no such panel.
+# One rectangle may take the room that another leaves, and they may touch.
 wall 1700 900 2 2 800 400 800 5 5
+check 0 'nudged r1c1 by 25,0' --scale 1 --nudge r1c1:25,0 --nudge r1c2:15,0 <<END
+panel,x,y,width,height
+r1c1,70,45,800,400
+r1c2,870,45,800,400
+r2c1,45,455,800,400
+r2c2,855,455,800,400
+END
+
+# This is one pixel more than the margin.
+check 2 'r2c2 would be nudged outside the source' --scale 1 --nudge r2c2:0,46 < /dev/null
+
+# The wall has no such panel.
 check 2 'r3c1' --scale 1 --nudge r3c1:1,0 < /dev/null
 
 # A panel is given twice.

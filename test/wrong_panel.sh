@@ -92,3 +92,48 @@ test "$(named_panels)" = "r1c4:"
 grep -q 'put in line' report
 grep -Eq '^lens bend -?0\.0' report
 awk -F , 'NR > 2 && ($2 - x - 1952) ^ 2 > 4 { exit 1 } { x = $2 }' crops.csv
+
+# The last column was read from a second photo, so its panels agree with each other.
+wall 2500 1300 3 3 800 400 800 5 5
+dots <<END
+r1c1 1,363.645,646.186 2,845.685,666.446 3,1298.799,685.490
+r1c1 4,366.198,884.550 5,846.261,897.385 6,1297.624,909.454
+r1c1 7,368.731,1120.983 8,846.831,1126.512 9,1296.459,1131.711
+r1c2 1,1604.316,701.266 2,2013.643,718.386 3,2400.254,734.556
+r1c2 4,1602.023,920.506 5,2009.926,931.329 6,2395.273,941.554
+r1c2 7,1599.746,1138.110 8,2006.236,1142.728 9,2390.327,1147.093
+r1c3 1,2725.637,722.910 2,3170.449,722.566 3,3636.146,722.206
+r1c3 4,2719.143,940.959 5,3162.089,945.598 6,3625.749,950.455
+r1c3 7,2712.697,1157.367 8,3153.793,1166.915 9,3615.435,1176.906
+r2c1 1,375.458,1290.036 2,851.859,1290.375 3,1299.975,1290.695
+r2c1 4,377.935,1523.129 5,852.404,1516.364 6,1298.809,1509.998
+r2c1 7,380.392,1754.356 8,852.945,1740.597 9,1297.651,1727.649
+r2c2 1,1598.148,1290.907 2,2003.645,1291.196 3,2386.853,1291.469
+r2c2 4,1595.900,1505.762 5,2000.000,1500.000 6,2381.965,1494.554
+r2c2 7,1593.669,1719.031 8,1996.381,1707.305 9,2377.112,1696.220
+r2c3 1,2708.001,1315.035 2,3147.749,1328.134 3,3607.922,1341.841
+r2c3 4,2701.639,1528.644 5,3139.563,1546.523 6,3597.747,1565.228
+r2c3 7,2695.324,1740.663 8,3131.439,1763.249 9,3587.651,1786.875
+r3c1 1,385.388,1919.567 2,856.377,1900.849 3,1299.692,1883.231
+r3c1 4,387.799,2147.589 5,856.898,2122.068 6,1298.539,2098.041
+r3c1 7,390.190,2373.804 8,857.416,2341.587 9,1297.395,2311.249
+r3c2 1,1592.044,1874.429 2,1993.744,1858.386 3,2373.575,1843.217
+r3c2 4,1589.841,2084.989 5,1990.170,2063.132 6,2368.780,2042.461
+r3c2 7,1587.654,2294.010 8,1986.622,2266.423 9,2364.018,2240.327
+r3c3 1,2690.723,1895.143 2,3125.520,1921.135 3,3580.298,1948.322
+r3c3 4,2684.489,2104.446 5,3117.502,2135.024 6,3570.337,2167.001
+r3c3 7,2678.301,2312.207 8,3109.545,2347.300 9,3560.453,2383.994
+END
+check 1 'poor fit: r3c3:' dots.csv --scale 1 <<END
+panel,x,y,width,height
+r1c1,38,41,800,400
+r1c2,851,43,800,400
+r1c3,1661,41,800,400
+r2c1,41,449,800,400
+r2c2,851,449,800,400
+r2c3,1661,449,800,400
+r3c1,43,857,800,400
+r3c2,851,859,800,400
+r3c3,1661,857,800,400
+END
+test "$(named_panels | tr '\n' ' ')" = "r1c3: r2c3: r3c3: "
