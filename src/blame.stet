@@ -64,9 +64,9 @@ fn Inquiry.account(self, panel: Int, typo: Typo?) -> Account? {
   witnesses = if typo is none { @all_but([panel]) } else { @all_but([]) }
   fitted = fit.measure(@wall, @seen, witnesses, @correction, typo) catch _ { return none }
   fits = fitted.panels
-  holds = @severity(fits[panel]) > 1.0
+  holds = not faults.faults_of(fits[panel], @wall.panel, @tolerance).is_empty()
     and fitted.scatter.worst <= @tolerance
-    and witnesses.all(witness => @severity(PanelFit { ..fits[witness], worst_miss: 0.0 }) <= 1.0)
+    and not witnesses.any(witness => faults.hangs_badly(fits[witness], @wall.panel))
   if not holds { return none }
   log_chance = fitted.scatter.log_chance(@whole.scatter)
   Account { panel, is_typo: typo is not none, fitted, log_chance }

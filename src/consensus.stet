@@ -13,8 +13,7 @@ import random
 import ./blame { Inquiry }
 import ./dots { PanelDots }
 import ./faults
-import ./fit { PanelFit, WallFit }
-import ./layout { Offset }
+import ./fit { WallFit }
 import ./lens { Correction }
 import ./wall { Wall }
 
@@ -27,20 +26,17 @@ const panels_per_suspect = 8
 // Even if nearly half of a wall is wrong, one pair in four is sound, so this many hardly ever miss.
 const pairs_to_try = 32
 
-// A fit of the whole wall to some of its panels. A panel whose doubt is over 1 is no witness.
-data Trial { witnesses: List<Int>, fitted: WallFit, doubts: List<F64> }
+// A fit of the whole wall to some of its panels. A panel is sound if its rectangle could follow
+// that fit. `is_sound` and `doubts` have an entry for every panel.
+data Trial { witnesses: List<Int>, fitted: WallFit, is_sound: List<Bool>, doubts: List<F64> }
 
 data Evidence { wall: Wall, seen: [PanelDots], tolerance: F64, correction: Correction }
 
-// One mistyped dot is overlooked, since the solver copes with it and the other dots are of use.
-fn Evidence.doubt(self, fit: PanelFit) -> F64 {
-  faults.severity(PanelFit { ..fit, worst_miss: fit.miss_without_typo }, @wall.panel, @tolerance)
-}
-
 fn Evidence.trial(self, take witnesses: List<Int>) -> Trial {
   fitted = fit.measure(@wall, @seen, witnesses, @correction)
-  doubts = fitted.panels.map(panel => @doubt(panel))
-  Trial { witnesses, fitted, doubts }
+  is_sound = fitted.panels.map(fit => not faults.is_set_aside(fit, @wall.panel, @tolerance))
+  doubts = fitted.panels.map(fit => faults.doubt(fit, @wall.panel, @tolerance))
+  Trial { witnesses, fitted, is_sound, doubts }
 }
 
 // Returns none if the witnesses that remain don't look like a wall.
@@ -57,7 +53,7 @@ fn Trial.worst_doubt_of(self, panels: [Int]) -> F64 {
 
 fn Trial.worst_doubt(self) -> F64 { @worst_doubt_of(@witnesses) }
 
-fn Trial.is_agreed(self) -> Bool { @worst_doubt() <= 1.0 }
+fn Trial.is_agreed(self) -> Bool { @witnesses.all(panel => @is_sound[panel]) }
 
 // Leaves out from one to `most` more witnesses, or returns none if there's no telling which.
 fn Evidence.narrowed(self, trial: Trial, most: Int) -> Trial? {
@@ -72,7 +68,7 @@ fn Evidence.narrowed(self, trial: Trial, most: Int) -> Trial? {
   }
 
   suspects = trial.witnesses
-    .filter(panel => trial.doubts[panel] > 1.0)
+    .filter(panel => not trial.is_sound[panel])
     .sorted_by(panel => -trial.doubts[panel])
   @trial_without(trial, suspects.first_items(min(most, @seen.size.ceil_div(panels_per_suspect))))
 }
@@ -120,24 +116,21 @@ fn Evidence.gathered(self) -> Trial? {
   trial
 }
 
-// Whether a witness may have bent the camera. One that's only out of place can't have.
 fn Evidence.is_tainted(self, trial: Trial) -> Bool {
-  trial.witnesses.any(
-    panel => @doubt(PanelFit { ..trial.fitted.panels[panel], offset: Offset {} }) > 1.0
-  )
+  trial.witnesses.any(panel => faults.may_bend_camera(trial.fitted.panels[panel], @tolerance))
 }
 
 // A panel may have been left out only because a wrong one made it look poor. But one that looks
 // sound from outside can still bend the camera once it has a say, and then it stays out.
 fn Evidence.with_cleared(self, take trial: Trial) -> Trial {
   kept = Set.of(trial.witnesses)
-  cleared = panel_numbers(@seen.size).filter(panel => kept.has(panel) or trial.doubts[panel] <= 1.0)
+  cleared = panel_numbers(@seen.size).filter(panel => kept.has(panel) or trial.is_sound[panel])
   if cleared.size == kept.size { return trial }
   wider = @trial(cleared)
   if trial.is_agreed() and @is_tainted(wider) { trial } else { wider }
 }
 
-fn Trial.sound_count(self) -> Int { @doubts.count(doubt => doubt <= 1.0) }
+fn Trial.sound_count(self) -> Int { @is_sound.count(is_sound => is_sound) }
 
 // A wrong camera can suit about half of a wall, but hardly more than three quarters of it.
 fn Trial.is_convincing(self) -> Bool { 4 * @sound_count() > 3 * @doubts.size }

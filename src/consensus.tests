@@ -2,7 +2,7 @@
 import random
 import vectors { Vec2, vec2 }
 import ./dots { Dot }
-import ./fit { Typo }
+import ./fit { PanelFit, Typo }
 import ./lens { Bend }
 import ./photos {
   Hang, View, hung_true, mistype, photo_size, photograph, read_by_eye, shifted, some_dots,

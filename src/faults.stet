@@ -26,19 +26,31 @@ pub spec fn must_set_aside(fit: PanelFit, panel: Resolution, tolerance: F64) -> 
     and is_poor(PanelFit { ..fit, worst_miss: fit.miss_without_typo }, panel, tolerance)
 }
 
-// `tolerance` is how far a dot may be from its fitted place, in photo pixels. Each test is written
-// so that a NaN fails it.
+// Each of these tests is written so that a NaN fails it. `tolerance` is how far a dot may be from
+// its fitted place, in photo pixels.
+fn has_stray_dot(fit: PanelFit, tolerance: F64) -> Bool { not (fit.worst_miss <= tolerance) }
+
+fn has_more_than_a_typo(fit: PanelFit, tolerance: F64) -> Bool {
+  not (fit.miss_without_typo <= tolerance)
+}
+
+fn is_tilted(fit: PanelFit) -> Bool { not (fit.tilt_degrees.abs() <= max_tilt_degrees) }
+
+fn is_wrong_size(fit: PanelFit) -> Bool { not ((fit.scale - 1.0).abs() <= max_scale_error) }
+
+fn is_out_of_place(fit: PanelFit, panel: Resolution) -> Bool {
+  F64(fit.offset.x).abs() > max_offset_share * F64(panel.width)
+    or F64(fit.offset.y).abs() > max_offset_share * F64(panel.height)
+}
+
 pub fn faults_of(fit: PanelFit, panel: Resolution, tolerance: F64) -> List<Fault> {
   claim result.is_empty() == not is_poor(fit, panel, tolerance)
 
   var faults = List<Fault>()
-  if not (fit.worst_miss <= tolerance) { faults.push(:stray_dot) }
-  if not (fit.tilt_degrees.abs() <= max_tilt_degrees) { faults.push(:tilted) }
-  if not ((fit.scale - 1.0).abs() <= max_scale_error) { faults.push(:wrong_size) }
-  if F64(fit.offset.x).abs() > max_offset_share * F64(panel.width)
-      or F64(fit.offset.y).abs() > max_offset_share * F64(panel.height) {
-    faults.push(:out_of_place)
-  }
+  if has_stray_dot(fit, tolerance) { faults.push(:stray_dot) }
+  if is_tilted(fit) { faults.push(:tilted) }
+  if is_wrong_size(fit) { faults.push(:wrong_size) }
+  if is_out_of_place(fit, panel) { faults.push(:out_of_place) }
 
   faults
 }
@@ -50,24 +62,41 @@ pub fn is_set_aside(fit: PanelFit, panel: Resolution, tolerance: F64) -> Bool {
 
   match faults_of(fit, panel, tolerance) {
     [] => false
-    [:stray_dot] => not (fit.miss_without_typo <= tolerance)
+    [:stray_dot] => has_more_than_a_typo(fit, tolerance)
     else => true
   }
 }
 
-// Ranks fits by their worst measure as a share of its limit, so a poor one is over 1.
-pub fn severity(fit: PanelFit, panel: Resolution, tolerance: F64) -> F64 {
-  shares = [
-    fit.worst_miss / tolerance,
-    fit.tilt_degrees.abs() / max_tilt_degrees,
-    (fit.scale - 1.0).abs() / max_scale_error,
-    F64(fit.offset.x).abs() / (max_offset_share * F64(panel.width)),
-    F64(fit.offset.y).abs() / (max_offset_share * F64(panel.height)),
-  ]
-  var worst = 0.0
-  for share in shares {
-    worst = max(worst, if share.is_nan() { F64.infinity() } else { share })
-  }
+// Whether a panel is past a limit on how it hangs, however well its dots fit.
+pub fn hangs_badly(fit: PanelFit, panel: Resolution) -> Bool {
+  is_tilted(fit) or is_wrong_size(fit) or is_out_of_place(fit, panel)
+}
 
-  worst
+// Whether a panel may have bent a camera that it had a say in. The solver copes with one mistyped
+// dot, and where a panel hangs has no effect on the camera.
+pub fn may_bend_camera(fit: PanelFit, tolerance: F64) -> Bool {
+  has_more_than_a_typo(fit, tolerance) or is_tilted(fit) or is_wrong_size(fit)
+}
+
+fn share_of_limit(value: F64, limit: F64) -> F64 {
+  if value.is_nan() { F64.infinity() } else { value.abs() / limit }
+}
+
+fn severity_of_hang(fit: PanelFit, panel: Resolution) -> F64 {
+  tilt = share_of_limit(fit.tilt_degrees, max_tilt_degrees)
+  size = share_of_limit(fit.scale - 1.0, max_scale_error)
+  right = share_of_limit(F64(fit.offset.x), max_offset_share * F64(panel.width))
+  down = share_of_limit(F64(fit.offset.y), max_offset_share * F64(panel.height))
+  max(max(tilt, size), max(right, down))
+}
+
+// A fit's worst measure, as a multiple of its limit.
+pub fn severity(fit: PanelFit, panel: Resolution, tolerance: F64) -> F64 {
+  max(share_of_limit(fit.worst_miss, tolerance), severity_of_hang(fit, panel))
+}
+
+// Like `severity`, but one mistyped dot is overlooked. It ranks panels by how likely they are to be
+// wrong as a whole.
+pub fn doubt(fit: PanelFit, panel: Resolution, tolerance: F64) -> F64 {
+  max(share_of_limit(fit.miss_without_typo, tolerance), severity_of_hang(fit, panel))
 }
