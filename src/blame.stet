@@ -147,7 +147,7 @@ fn Inquiry.setting_aside(self, accounts: [Account]) -> WallFit? {
   for account in accounts {
     edit shown = fitted.panels[account.panel]
     if not faults.is_set_aside(shown, @wall.panel, @tolerance) {
-      shown = account.suspect().with_no_dot_to_spare()
+      shown = PanelFit { ..account.suspect(), is_suspect: true }
     }
 
     if dispute_bend(accounts[0], account) { fitted.is_bend_known = false }

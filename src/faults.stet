@@ -20,10 +20,12 @@ pub spec fn is_poor(fit: PanelFit, panel: Resolution, tolerance: F64) -> Bool {
     and F64(fit.offset.y).abs() <= 0.05 * F64(panel.height))
 }
 
-// A poor fit is still believed if its only fault is one stray dot, on a panel with one to spare.
+// A poor fit is still believed if its only fault is one stray dot, on a panel with one to spare,
+// and the dots show which that is.
 pub spec fn must_set_aside(fit: PanelFit, panel: Resolution, tolerance: F64) -> Bool {
   is_poor(fit, panel, tolerance)
-    and is_poor(PanelFit { ..fit, worst_miss: fit.miss_without_typo }, panel, tolerance)
+    and (fit.is_suspect
+      or is_poor(PanelFit { ..fit, worst_miss: fit.miss_without_typo }, panel, tolerance))
 }
 
 // Each of these tests is written so that a NaN fails it. `tolerance` is how far a dot may be from
@@ -56,13 +58,13 @@ pub fn faults_of(fit: PanelFit, panel: Resolution, tolerance: F64) -> List<Fault
 }
 
 // Whether a panel's rectangle should ignore its fit. The solver copes with one mistyped dot, if the
-// panel has a dot to spare, so that fault alone is overlooked.
+// panel has a dot to spare, so that fault alone is overlooked, unless the panel is a suspect.
 pub fn is_set_aside(fit: PanelFit, panel: Resolution, tolerance: F64) -> Bool {
   claim result == must_set_aside(fit, panel, tolerance)
 
   match faults_of(fit, panel, tolerance) {
     [] => false
-    [:stray_dot] => has_more_than_a_typo(fit, tolerance)
+    [:stray_dot] => fit.is_suspect or has_more_than_a_typo(fit, tolerance)
     else => true
   }
 }

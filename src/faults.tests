@@ -53,6 +53,11 @@ test "a poor panel is set aside, unless its only fault is one stray dot" {
   expect sets_aside(PanelFit { ..fit, offset: Offset { y: -54.001 } })
 }
 
+test "a suspect is set aside even for one stray dot, but never without a fault to name" {
+  suspect = PanelFit { ..perfect, is_suspect: true }
+  expect sets_aside(PanelFit { ..suspect, worst_miss: 3.01 }) and not sets_aside(suspect)
+}
+
 // Otherwise the search for wrong panels could rank a sound panel above one that it has to leave
 // out.
 test "a fit's doubt is over 1 just when it's set aside" {

@@ -24,11 +24,10 @@ pub data PanelFit {
   worst_dot: DotNumber,
   worst_miss: F64,         // how far that dot is from where the fit puts it, in photo pixels
   miss_without_typo: F64,  // the next worst miss, if the panel has a dot to spare
-}
 
-// For a panel whose worst dot can't be taken for a typo.
-pub fn PanelFit.with_no_dot_to_spare(self) -> PanelFit {
-  PanelFit { ..self, miss_without_typo: @worst_miss }
+  // Whether it may hold the wall's one mistake, and the dots can't pin that on one dot. This is
+  // a verdict of the search for wrong panels, and `measure` never sets it.
+  is_suspect: Bool = false,
 }
 
 pub data WallFit {
