@@ -1,13 +1,15 @@
 // Rule 6 of NOTES.md, for one mistake that the camera could bend to suit.
 import random
 import vectors { vec2 }
-import ./consensus { fit_panels }
-import ./lens { Bend }
+import ./fit { WallFit }
+import ./lens { Bend, Correction }
 import ./photos {
   Hang, View, framed, hung_true, mistype, photo_size, photograph, read_by_eye, shifted, some_dots,
   through_lens, usual_photo,
 }
 import ./samples { sample_wall }
+import ./search { fit_panels }
+import ./wall { Wall }
 
 fn named(wall: Wall, fitted: WallFit) -> List<Int> {
   List

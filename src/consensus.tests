@@ -1,14 +1,16 @@
 // Rule 6 of NOTES.md, for panels whose dots are wrong together.
 import random
 import vectors { Vec2, vec2 }
-import ./dots { Dot }
+import ./dots { Dot, PanelDots }
 import ./fit { PanelFit, Typo }
-import ./lens { Bend }
+import ./lens { Bend, Correction }
 import ./photos {
   Hang, View, hung_true, mistype, photo_size, photograph, read_by_eye, shifted, some_dots,
   through_lens, usual_photo,
 }
 import ./samples { sample_wall }
+import ./search { fit_panels }
+import ./wall { Wall }
 
 const from_the_side = View { side: 25.0, above: -10.0, roll: 4.0 }
 

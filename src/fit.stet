@@ -3,7 +3,7 @@
 // A photo can't say which way is level or how far away the wall is, so everything is measured
 // against the wall's typical (median) panel. One panel that's off then gets all of the blame.
 //
-// The camera and the typical panel come from the *witnesses*, which consensus.stet chooses. Any
+// The camera and the typical panel come from the *witnesses*, which search.stet chooses. Any
 // other panel is measured against them, and has no say in another panel's fit.
 import vectors { Vec2, vec2 }
 import extra/space

@@ -1,6 +1,5 @@
 import math { tau }
 import random
-import ./consensus { fit_panels }
 import ./dots { Dot }
 import ./faults
 
@@ -8,6 +7,7 @@ import ./photos {
   Hang, View, framed, hung_true, photo_pixel, photo_size, photograph, read_by_eye, through_lens,
 }
 import ./samples { sample_wall }
+import ./search { fit_panels }
 import ./wall { Bezels, PanelCount, Resolution }
 
 const from_the_side = View { side: 25.0, above: -10.0, roll: 4.0 }

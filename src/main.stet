@@ -2,7 +2,6 @@
 import cli
 import io
 import system
-import ./consensus
 import ./dots
 import ./faults
 import ./fit { WallFit }
@@ -13,6 +12,7 @@ import ./pattern
 import ./placement
 import ./report
 import ./rules
+import ./search
 import ./wall { Wall }
 
 // Maps one source image onto a wall of panels, so that it lines up across the bezels.
@@ -67,14 +67,14 @@ claim before io.save_or_print(_, _) { layout.plan returned _ }
 // Where a panel that's set aside was measured to be is used for no rectangle, nor for the scale.
 // It's put in line with the others, which follow their fits.
 claim before layout.plan(wall, offsets, _) {
-  every consensus.fit_panels(_, _, tolerance, _) returned fitted {
+  every search.fit_panels(_, _, tolerance, _) returned fitted {
     rules.are_trusted(offsets, wall, fitted.panels, tolerance)
       and rules.are_in_line(offsets, wall, fitted.panels, tolerance)
   }
 }
 
 claim before layout.filling_scale(wall, offsets) {
-  every consensus.fit_panels(_, _, tolerance, _) returned fitted {
+  every search.fit_panels(_, _, tolerance, _) returned fitted {
     rules.are_trusted(offsets, wall, fitted.panels, tolerance)
       and rules.are_in_line(offsets, wall, fitted.panels, tolerance)
   }
@@ -82,7 +82,7 @@ claim before layout.filling_scale(wall, offsets) {
 
 // No rectangle is worked out from a bend that wasn't reported, or that's reported as out of range.
 claim before layout.plan(_, _, _) {
-  every consensus.fit_panels(_, _, _, correction) returned fitted {
+  every search.fit_panels(_, _, _, correction) returned fitted {
     correction is :uncorrected
       or (-10 <= fitted.bend <= 10 and any report.bend_line(bend, how) returned some(line) {
         bend == fitted.bend and how == correction and io.print_error(line) called
@@ -138,7 +138,7 @@ fn fit_from_file(wall: Wall, file: cli.File, options: CropOptions) -> WallFit {
     )
   }
 
-  consensus.fit_panels(wall, seen, options.tolerance, correction) catch _ {
+  search.fit_panels(wall, seen, options.tolerance, correction) catch _ {
     fail refusal(file, "these dots don't look like the wall")
   }
 }
@@ -201,7 +201,7 @@ fn crop(options: CropOptions) -> u8 {
   }
 
   claim if succeeds and result == 0 {
-    every consensus.fit_panels(wall, _, _, _) returned fitted {
+    every search.fit_panels(wall, _, _, _) returned fitted {
       every fit in fitted.panels {
         not faults.must_set_aside(fit, wall.panel, options.tolerance)
       }
