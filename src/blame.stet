@@ -4,11 +4,13 @@
 // mistake. The misses are then spread over sound dots and sound panels. So the wall is fitted again
 // without each suspect, to see if that makes the others fit far better.
 //
+// README.md's rules, under "One mistake on a small wall", are `is_convincing` for when there's a
+// mistake, and `is_about_as_likely_as` for when several explain the misses.
+//
 // Throughout, `whole` is the trial in which every dot has a say.
 import ./evidence { Evidence, Trial, few_panels }
 import ./faults
 import ./fit { PanelFit, Typo }
-import ./pattern { DotNumber }
 
 // This is the longest row. On a wall with more panels, no one of them has enough say to matter.
 const most_panels = 256
@@ -21,9 +23,6 @@ const least_severity = 1.5
 
 // Reading noise alone has to be less likely than this to have made the others fit so much better.
 const most_chance = 1e-4
-
-// Or less likely than this, to rule out that either of two panels is wrong as a whole.
-const certain_chance = 1e-10
 
 // A lens that isn't corrected for leaves misses that aren't noise, and they shrink when any panel
 // is left out. But seldom to this share of their squares.
@@ -43,6 +42,18 @@ pub data Account {
 }
 
 pub fn Account.suspect(self) -> PanelFit { @trial.fitted.panels[@panel] }
+
+pub fn Account.is_about_as_likely_as(self, best: Account) -> Bool {
+  @log_chance <= best.log_chance + decisive_odds.ln()
+}
+
+fn Account.is_beyond_noise(self) -> Bool { @log_chance < most_chance.ln() }
+
+fn Account.is_beyond_a_bend(self) -> Bool { @share_left < small_share }
+
+pub fn likeliest_first(accounts: [Account]) -> List<Account> {
+  accounts.sorted_by(account => account.log_chance)
+}
 
 // Returns none unless the suspect is then poor, and all else is sound.
 fn account_of(evidence: Evidence, whole: Trial, panel: Int, typo: Typo?) -> Account? {
@@ -74,66 +85,65 @@ fn suspect_panels(whole: Trial) -> List<Int> {
   ranked[..2].filter(panel => fits[panel].worst_miss > 2.0 * usual_miss)
 }
 
-// Tries each of a panel's dots as the typo, or just `worst_dot` if a typo would stand out.
-fn typo_accounts(
-  evidence: Evidence,
-  whole: Trial,
-  panel: Int,
-  worst_dot: DotNumber,
-) -> List<Account> {
-  would_stand_out = evidence.seen[panel].size > few_dots and evidence.seen.size > 2
-  var accounts = List<Account>()
-  for index, dot in evidence.seen[panel] {
-    if would_stand_out and dot.number != worst_dot { continue }
-    if account_of(evidence, whole, panel, Typo { panel, index }) is some(account) {
-      accounts.push(account)
-    }
-  }
+// Tries each suspect panel as the mistake, and returns the accounts that hold, likeliest first.
+pub fn panel_accounts(evidence: Evidence, whole: Trial) -> List<Account> {
+  likeliest_first(
+    suspect_panels(whole).filter_map(panel => account_of(evidence, whole, panel, none))
+  )
+}
 
-  accounts
+// Tries each of a panel's dots as the mistake.
+pub fn each_dot_accounts(evidence: Evidence, whole: Trial, panel: Int) -> List<Account> {
+  typos = List.filled_by(evidence.seen[panel].size, index => Typo { panel, index })
+  typos.filter_map(typo => account_of(evidence, whole, panel, typo))
+}
+
+// Tries the dots that may be why a whole panel's account holds.
+fn typo_accounts(evidence: Evidence, whole: Trial, of_panel: Account) -> List<Account> {
+  panel = of_panel.panel
+  if evidence.seen[panel].size <= few_dots { return each_dot_accounts(evidence, whole, panel) }
+  index = evidence.seen[panel].find_where(dot => dot.number == of_panel.suspect().worst_dot)
+    else panic("a panel's worst dot is one of its own")
+  if account_of(evidence, whole, panel, Typo { panel, index }) is some(account) {
+    [account]
+  } else {
+    []
+  }
 }
 
 // Returns the accounts that hold, in any order. Typos are sought on the two likeliest panels.
 fn all_accounts(evidence: Evidence, whole: Trial) -> List<Account> {
-  if whole.fitted.panels is [only] { return typo_accounts(evidence, whole, 0, only.worst_dot) }
-  of_panels = suspect_panels(whole)
-    .filter_map(panel => account_of(evidence, whole, panel, none))
-    .sorted_by(account => account.log_chance)
-  of_typos = of_panels.first_items(2)
-    .flat_map(account => typo_accounts(evidence, whole, account.panel, account.suspect().worst_dot))
-  of_typos + of_panels
+  if evidence.seen.size == 1 { return each_dot_accounts(evidence, whole, 0) }
+  of_panels = panel_accounts(evidence, whole)
+  of_panels.first_items(2).flat_map(account => typo_accounts(evidence, whole, account)) + of_panels
 }
 
-// Either of just two panels fits better alone, so that can't show which of them is wrong.
-fn leaves_one_panel(evidence: Evidence, account: Account) -> Bool {
-  evidence.seen.size == 2 and not account.is_typo
+fn is_well_past_limits(evidence: Evidence, account: Account) -> Bool {
+  faults.severity(account.suspect(), evidence.wall.panel, evidence.tolerance) > least_severity
+}
+
+// Whether some dot of the whole wall misses by too much for reading noise, whatever the odds say,
+// and the account does away with nearly all of the misses.
+pub fn explains_plain_miss(evidence: Evidence, whole: Trial, account: Account) -> Bool {
+  whole.fitted.scatter.worst > max(evidence.tolerance, faults.default_tolerance)
+    and account.is_beyond_a_bend()
+}
+
+// Whether the rest fit far better than reading noise would explain, or a bend that wasn't measured.
+fn beats_the_odds(evidence: Evidence, account: Account) -> Bool {
+  account.is_beyond_noise() and (evidence.is_bend_measured() or account.is_beyond_a_bend())
 }
 
 // Whether an account is good enough to overrule the fit of the whole wall.
-fn is_convincing(evidence: Evidence, whole: Trial, account: Account) -> Bool {
-  severity = faults.severity(account.suspect(), evidence.wall.panel, evidence.tolerance)
-  if severity <= least_severity { return false }
-  is_far_better = account.share_left < small_share
-  is_plainly_wrong = whole.fitted.scatter.worst > max(evidence.tolerance, faults.default_tolerance)
-  if is_far_better and is_plainly_wrong { return true }
-  account.log_chance < most_chance.ln()
-    and (evidence.correction is :measured(_)
-      or (is_far_better and not leaves_one_panel(evidence, account)))
-}
-
-fn is_rival(evidence: Evidence, account: Account, best: Account) -> Bool {
-  // With a bend to help, a few dots of a panel that's out of shape can pass for a typo.
-  may_be_a_panel = not best.is_typo
-    or (evidence.correction is :measured(_) and best.log_chance > certain_chance.ln())
-  account.log_chance <= best.log_chance + decisive_odds.ln()
-    or (leaves_one_panel(evidence, account) and may_be_a_panel)
+pub fn is_convincing(evidence: Evidence, whole: Trial, account: Account) -> Bool {
+  is_well_past_limits(evidence, account)
+    and (explains_plain_miss(evidence, whole, account) or beats_the_odds(evidence, account))
 }
 
 // Returns the accounts that the dots can't choose between, likeliest first. It's empty if no one
 // mistake explains the misses.
 pub fn contenders(evidence: Evidence, whole: Trial) -> List<Account> {
-  accounts = all_accounts(evidence, whole).sorted_by(account => account.log_chance)
-  best = accounts.first() else return []
-  rivals = accounts.filter(account => is_rival(evidence, account, best))
+  accounts = likeliest_first(all_accounts(evidence, whole))
+  rivals = accounts.filter(account => account.is_about_as_likely_as(accounts[0]))
   if rivals.any(account => is_convincing(evidence, whole, account)) { rivals } else { [] }
 }

@@ -17,23 +17,29 @@ const panels_per_suspect = 8
 // Even if nearly half of a wall is wrong, one pair in four is sound, so this many hardly ever miss.
 const pairs_to_try = 32
 
-// Leaves out from one to `most` more witnesses, or returns none if there's no telling which.
-fn narrowed(evidence: Evidence, trial: Trial, most: Int) -> Trial? {
-  if trial.witnesses.size <= few_panels {
-    agreed = trial.witnesses
-      .filter_map(suspect => evidence.trial_without(trial, [suspect]))
-      .filter(rest => rest.is_agreed())
+// Leaves out each witness in turn, and returns the trials in which the rest agree.
+pub fn agreed_without_one(evidence: Evidence, trial: Trial) -> List<Trial> {
+  trial.witnesses
+    .filter_map(suspect => evidence.trial_without(trial, [suspect]))
+    .filter(rest => rest.is_agreed())
+}
 
-    // If each of just two panels makes sense alone, one is as likely to be wrong as the other.
-    if trial.witnesses.size == 2 and agreed.size == 2 { return none }
-    if agreed.min_by(rest => rest.worst_doubt()) is some(best) { return best }
-  }
-
+// Leaves out up to `count` of the witnesses that aren't sound, starting with the most doubtful.
+pub fn without_worst(evidence: Evidence, trial: Trial, count: Int) -> Trial? {
   suspects = trial.witnesses
     .filter(panel => not trial.is_sound[panel])
     .sorted_by(panel => -trial.doubts[panel])
-  count = min(most, evidence.seen.size.ceil_div(panels_per_suspect))
   evidence.trial_without(trial, suspects.first_items(count))
+}
+
+// Leaves out from one to `most` more witnesses, or returns none if the rest don't look like a wall.
+fn narrowed(evidence: Evidence, trial: Trial, most: Int) -> Trial? {
+  if trial.witnesses.size <= few_panels {
+    agreed = agreed_without_one(evidence, trial)
+    if agreed.min_by(rest => rest.worst_doubt()) is some(best) { return best }
+  }
+
+  without_worst(evidence, trial, min(most, evidence.seen.size.ceil_div(panels_per_suspect)))
 }
 
 // Starts from the whole wall, and leaves out up to half of it.
@@ -83,7 +89,7 @@ fn is_tainted(trial: Trial, tolerance: F64) -> Bool {
 
 // A panel may have been left out only because a wrong one made it look poor. But one that looks
 // sound from outside can still bend the camera once it has a say, and then it stays out.
-fn with_cleared(evidence: Evidence, take trial: Trial) -> Trial {
+pub fn with_cleared(evidence: Evidence, take trial: Trial) -> Trial {
   kept = Set.of(trial.witnesses)
   cleared = evidence.panels().filter(panel => kept.has(panel) or trial.is_sound[panel])
   if cleared.size == kept.size { return trial }

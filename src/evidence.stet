@@ -23,6 +23,8 @@ pub data Trial {
 
 pub fn Evidence.panels(self) -> List<Int> { List.filled_by(@seen.size, panel => panel) }
 
+pub fn Evidence.is_bend_measured(self) -> Bool { @correction is :measured(_) }
+
 pub fn Evidence.trial(self, take witnesses: List<Int>, typo: Typo? = none) -> Trial {
   fitted = fit.measure(@wall, @seen, witnesses, @correction, typo)
   is_sound = fitted.panels.map(fit => not faults.is_set_aside(fit, @wall.panel, @tolerance))

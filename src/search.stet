@@ -5,7 +5,7 @@
 //    say. Otherwise each panel that may hold the mistake is set aside.
 // 3. If no one mistake explains them, consensus.stet leaves panels out until the rest agree.
 //
-// Both work by the trials in evidence.stet.
+// Both work by the trials in evidence.stet. On a wall of two panels, pair.stet takes their place.
 import ./blame { Account }
 import ./consensus
 import ./dots { PanelDots }
@@ -13,6 +13,7 @@ import ./evidence { Evidence, Trial }
 import ./faults
 import ./fit { PanelFit, WallFit }
 import ./lens { BendPercent, Correction }
+import ./pair
 import ./wall { Wall }
 
 // Rival accounts agree on the bend if they're this close.
@@ -64,6 +65,11 @@ pub fn fit_panels(
 
   evidence = Evidence { wall, seen, tolerance, correction }
   whole = evidence.trial(evidence.panels())
+  if seen.size == 2 {
+    return without_mistake(evidence, whole, pair.contenders(evidence, whole))
+      else pair.reach(evidence, whole).fitted
+  }
+
   without_mistake(evidence, whole, blame.contenders(evidence, whole))
     else consensus.reach(evidence, whole).fitted
 }
