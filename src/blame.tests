@@ -1,24 +1,24 @@
 // Rule 6 of NOTES.md, for one mistake that the camera could bend to suit.
 import random
 import vectors { vec2 }
-import ./fit { WallFit }
+import ./checks { verdict_from }
 import ./lens { Bend, Correction }
 import ./photos {
   Hang, View, framed, hung_true, mistype, photo_size, photograph, read_by_eye, shifted, some_dots,
   through_lens, usual_photo,
 }
 import ./samples { sample_wall }
-import ./search { fit_panels }
+import ./search { Verdict, fit_panels }
 import ./wall { Wall }
 
-fn named(wall: Wall, fitted: WallFit) -> List<Int> {
+fn named(wall: Wall, fitted: Verdict) -> List<Int> {
   List
     .filled_by(fitted.panels.size, panel => panel)
     .filter(panel => not faults.faults_of(fitted.panels[panel], wall.panel, 3.0).is_empty())
 }
 
 // The seams between the panels that aren't set aside are as they really hang.
-fn expect_true_seams(wall: Wall, fitted: WallFit, hangs: [Hang]) {
+fn expect_true_seams(wall: Wall, fitted: Verdict, hangs: [Hang]) {
   var errors = List<(F64, F64)>()
   for panel, fit in fitted.panels {
     if faults.is_set_aside(fit, wall.panel, 3.0) { continue }
@@ -54,7 +54,7 @@ test "of five or more exact dots, any that's mistyped is named, and spoils no se
     fitted = fit_panels(wall, seen, correction: correction)
     expect named(wall, fitted) == [wrong]
     expect fitted.panels[wrong].worst_dot == seen[wrong][index].number
-    expect fitted.is_bend_known and fitted.bend == (bend else 0)
+    expect fitted.bend_doubt is none and fitted.bend == (bend else 0)
     expect_true_seams(wall, fitted, hangs)
   }
 }
@@ -97,13 +97,13 @@ test "a panel that's well out of shape is named alone, and spoils no seam nor th
   hangs[wrong] = misshapen(hangs[wrong], misshape, edit rng)
   seen = through_lens(usual_photo(wall, hangs, edit rng), F64(bend))
   sound = List.filled_by(columns, panel => panel).filter(panel => panel != wrong)
-  truth = fit.measure(wall, seen, sound, :given(photo_size, bend)).panels[wrong]
+  truth = verdict_from(wall, seen, sound, :given(photo_size, bend)).panels[wrong]
   if faults.severity(truth, wall.panel, 3.0) < 1.6 { return }  // README.md's limit is 1.5.
   for correction in [Correction.measured(photo_size), :given(photo_size, bend)] {
     fitted = fit_panels(wall, seen, correction: correction)
     expect named(wall, fitted) == [wrong]
       and faults.is_set_aside(fitted.panels[wrong], wall.panel, 3.0)
-    expect fitted.is_bend_known and fitted.bend == bend
+    expect fitted.bend_doubt is none and fitted.bend == bend
     expect_true_seams(wall, fitted, hangs)
   }
 }
@@ -121,7 +121,7 @@ test "with nine dots read to the nearest pixel, a narrow end panel has no say ei
   seen = read_by_eye(through_lens(usual_photo(wall, hangs, edit rng), F64(bend)))
   sound = List.filled_by(columns - 1, panel => panel)
   fitted = fit_panels(wall, seen, correction: :measured(photo_size))
-  expect fitted == fit.measure(wall, seen, sound, :measured(photo_size))
+  expect fitted == verdict_from(wall, seen, sound, :measured(photo_size))
   expect named(wall, fitted) == [columns - 1]
 }
 
@@ -136,7 +136,7 @@ test "of two panels that differ in shape, neither is followed, and the bend is s
   seen = through_lens(usual_photo(wall, hangs, edit rng), F64(bend))
   fitted = fit_panels(wall, seen, correction: :measured(photo_size))
   expect fitted.panels.all(fit => faults.is_set_aside(fit, wall.panel, 3.0))
-  expect fitted.is_bend_known and fitted.bend == bend
+  expect fitted.bend_doubt is none and fitted.bend == bend
 }
 
 test "with five dots each, that doesn't pass for one mistyped dot and a bend" {
@@ -151,7 +151,7 @@ test "with five dots each, that doesn't pass for one mistyped dot and a bend" {
 
   fitted = fit_panels(wall, seen, correction: :measured(photo_size))
   expect fitted.panels.all(fit => faults.is_set_aside(fit, wall.panel, 3.0))
-  expect not fitted.is_bend_known or fitted.bend == 0
+  expect fitted.bend_doubt is not none or fitted.bend == 0
 }
 
 test "on a sound wall, reading noise gets no dot or panel left out" (
@@ -167,7 +167,7 @@ test "on a sound wall, reading noise gets no dot or panel left out" (
   seen = some_dots(read_by_eye(photo), count, edit rng)
   everyone = List.filled_by(seen.size, panel => panel)
   expect fit_panels(wall, seen, correction: correction)
-    == fit.measure(wall, seen, everyone, correction)
+    == verdict_from(wall, seen, everyone, correction)
 }
 
 test "nor does a slight bend that isn't corrected for" {
@@ -176,5 +176,21 @@ test "nor does a slight bend that isn't corrected for" {
     framed(photograph(wall, hung_true(wall), View { side: each(0.0, 20.0) }), 0.9, vec2(0.0, 0.0))
   seen = through_lens(square_on, each(-1.0, 1.0))
   expect fit_panels(wall, seen)
-    == fit.measure(wall, seen, List.filled_by(seen.size, panel => panel))
+    == verdict_from(wall, seen, List.filled_by(seen.size, panel => panel))
+}
+
+test "a bend is in doubt if it rests on four dots, or on which of two panels is wrong" {
+  wall = sample_wall(1, 2)
+  hangs = [Hang {}, Hang { stretch: vec2(0.95, 1.0) }]
+  photo = framed(photograph(wall, hangs, View { side: -20.0, above: 8.0 }), 0.9, vec2(0.5, -0.5))
+  two_bends = [through_lens(photo, -4.0)[0], through_lens(photo, -2.0)[1]]
+  expect fit_panels(wall, two_bends, correction: :measured(photo_size)).bend_doubt == :disputed
+
+  var four_dots = through_lens(photo, -4.0)
+  four_dots[0] = four_dots[0].filter(dot => dot.number is 1 | 3 | 7 | 9)
+  for index in 0..9 { four_dots[1][index].at = photo[1][(index + 1) % 9].at }
+  expect fit_panels(wall, four_dots, correction: :measured(photo_size)).bend_doubt == :too_few_dots
+  for seen in [two_bends[..], four_dots[..]] {
+    expect fit_panels(wall, seen, correction: :given(photo_size, -4)).bend_doubt is none
+  }
 }

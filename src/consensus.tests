@@ -1,6 +1,7 @@
 // Rule 6 of NOTES.md, for panels whose dots are wrong together.
 import random
 import vectors { Vec2, vec2 }
+import ./checks { verdict_from }
 import ./dots { Dot, PanelDots }
 import ./fit { PanelFit, Typo }
 import ./lens { Bend, Correction }
@@ -170,7 +171,7 @@ test "whichever minority of a wall is plainly wrong, just those are named, and s
 
     // A mistake can leave a panel about where it was, and then it may rightly go unnamed.
     sound = List.filled_by(wall.panel_count(), panel => panel).filter(panel => not wrong.has(panel))
-    truth = fit.measure(wall, seen, sound).panels
+    truth = verdict_from(wall, seen, sound).panels
     if wrong.all(panel => faults.severity(truth[panel], wall.panel, 3.0) > 2.0) {
       expect_only_blamed(wrong, wall, seen)
     }
@@ -193,7 +194,7 @@ fn all_but(wrong: Int, wall: Wall) -> List<Int> {
 test "a sound panel that was left out along with the wrong one is brought back" {
   wall = sample_wall(3, 3)
   seen = read_by_eye(entered_with(each(Mistake.all), [8], wall, from_the_side))
-  expect fit_panels(wall, seen) == fit.measure(wall, seen, all_but(8, wall))
+  expect fit_panels(wall, seen) == verdict_from(wall, seen, all_but(8, wall))
 }
 
 test "a mistake near the tolerance is either overlooked, or named and left out" {
@@ -207,7 +208,7 @@ test "a mistake near the tolerance is either overlooked, or named and left out" 
   if named(wall, fits) == [] {
     expect stretch < 0.025
   } else {
-    expect named(wall, fits) == [0] and fits == fit.measure(wall, seen, all_but(0, wall)).panels
+    expect named(wall, fits) == [0] and fits == verdict_from(wall, seen, all_but(0, wall)).panels
   }
 }
 
@@ -216,7 +217,7 @@ test "if no panels agree, half of them are still witnesses" {
   seen = read_by_eye(photograph(wall, hung_true(wall), from_the_side))
   fits = fit_panels(wall, seen, 0.001).panels
   pairs = [[0, 1], [0, 2], [0, 3], [1, 2], [1, 3], [2, 3]]
-  expect pairs.any(pair => fits == fit.measure(wall, seen, pair).panels)
+  expect pairs.any(pair => fits == verdict_from(wall, seen, pair).panels)
 }
 
 test "a panel whose dots are on the photo's horizon is still named" {
@@ -248,20 +249,20 @@ test "a panel with one mistyped dot is still a witness, if it has a dot to spare
   var seen = photograph(wall, hung_true(wall), from_the_side)
   seen[1][4].at.x += 50.0
   expect fit_panels(wall, seen)
-    == fit.measure(wall, seen, [0, 1, 2], typo: Typo { panel: 1, index: 4 })
+    == verdict_from(wall, seen, [0, 1, 2], typo: Typo { panel: 1, index: 4 })
   seen[1] = seen[1].filter(dot => dot.number is 1 | 3 | 5 | 7 | 9)
   expect fit_panels(wall, seen)
-    == fit.measure(wall, seen, [0, 1, 2], typo: Typo { panel: 1, index: 2 })
+    == verdict_from(wall, seen, [0, 1, 2], typo: Typo { panel: 1, index: 2 })
   seen[1] = seen[1].filter(dot => dot.number != 9)
-  expect fit_panels(wall, seen) == fit.measure(wall, seen, [0, 2])
+  expect fit_panels(wall, seen) == verdict_from(wall, seen, [0, 2])
 }
 
 test "a panel within the tolerance is still a witness" {
   wall = sample_wall(2, 2)
   var seen = photograph(wall, hung_true(wall), from_the_side)
   for dot in [0, 4, 7] { seen[1][dot].at.y += 6.0 }
-  expect fit_panels(wall, seen, 3.0) == fit.measure(wall, seen, [0, 2, 3])
-  expect fit_panels(wall, seen, 10.0) == fit.measure(wall, seen, [0, 1, 2, 3])
+  expect fit_panels(wall, seen, 3.0) == verdict_from(wall, seen, [0, 2, 3])
+  expect fit_panels(wall, seen, 10.0) == verdict_from(wall, seen, [0, 1, 2, 3])
 }
 
 test "a panel that really hangs badly is left out, and still measured" {
@@ -320,7 +321,7 @@ test "one mistyped dot gets no other panel set aside, and a panel that's set asi
     seen[wrong] = copy sound[wrong][..count]
     mistype(edit seen[wrong][index], edit rng)
     fitted = fit_panels(wall, seen, correction: correction)
-    without = fit.measure(wall, seen, all_but(wrong, wall), correction)
+    without = verdict_from(wall, seen, all_but(wrong, wall), correction)
     for panel in all_but(wrong, wall) {
       expect not faults.is_set_aside(fitted.panels[panel], wall.panel, 3.0)
       if faults.is_set_aside(fitted.panels[wrong], wall.panel, 3.0) {

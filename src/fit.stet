@@ -32,8 +32,7 @@ pub data PanelFit {
 
 pub data WallFit {
   panels: List<PanelFit>,
-  bend: BendPercent,    // of the lens that they were fitted through, to two decimal places
-  is_bend_known: Bool,  // false if it was measured from dots that other bends would suit too
+  bend: BendPercent,  // of the lens that they were fitted through, to two decimal places
   scatter: Scatter,
 }
 
@@ -199,15 +198,7 @@ pub fn measure(
 
   bend = BendPercent.from_float(solution.lens.bend() * 100.0, :half_up) else fail NoFit {}
 
-  // Some camera fits any four dots exactly, through any lens.
-  is_bend_known =
-    unknowns != :everything or witnesses.sum(panel => seen[panel].size) > dots.min_dots
   heard =
     witnesses.flat_map(panel => solution.misses(panel, believed[panel])).map(miss => miss * unit)
-  WallFit {
-    panels: fits,
-    bend,
-    is_bend_known,
-    scatter: scatter.of(heard, unknowns.count(witnesses.size)),
-  }
+  WallFit { panels: fits, bend, scatter: scatter.of(heard, unknowns.count(witnesses.size)) }
 }

@@ -4,7 +4,6 @@ import io
 import system
 import ./dots
 import ./faults
-import ./fit { WallFit }
 import ./layout { Offset, Scale }
 import ./lens { Bend, Correction, PhotoSize }
 import ./nudge { Move, Nudge }
@@ -12,7 +11,7 @@ import ./pattern
 import ./placement
 import ./report
 import ./rules
-import ./search
+import ./search { Verdict }
 import ./wall { Wall }
 
 // Maps one source image onto a wall of panels, so that it lines up across the bezels.
@@ -125,7 +124,7 @@ fn CropOptions.correction(self) -> Correction {
   if @bend is some(bend) { :given(size, bend) } else { :measured(size) }
 }
 
-fn fit_from_file(wall: Wall, file: cli.File, options: CropOptions) -> WallFit {
+fn fit_from_file(wall: Wall, file: cli.File, options: CropOptions) -> Verdict {
   text = io.read_text(file.path())
   seen = dots.parse(wall, text, options.photo) catch e { fail refusal(file, "{e}") }
   correction = options.correction()
@@ -143,8 +142,9 @@ fn fit_from_file(wall: Wall, file: cli.File, options: CropOptions) -> WallFit {
   }
 }
 
-fn refuse_unusable_bend(fitted: WallFit) {
-  if not fitted.is_bend_known {
+fn refuse_unusable_bend(fitted: Verdict) {
+  // A disputed bend gets the same words as one from too few dots, as README.md says.
+  if fitted.bend_doubt is not none {
     fail Refusal {
       message: "too few dots fit to measure the lens's bend: "
         + "check the dots, or give a known bend with --bend",
@@ -227,7 +227,8 @@ fn crop(options: CropOptions) -> u8 {
   fits = fitted.panels
   poor_fits = report.poor_fits(wall, fits, options.tolerance)
   io.print_error(report.fit_table(wall, fits))
-  if fitted.is_bend_known and report.bend_line(fitted.bend, options.correction()) is some(line) {
+  if fitted.bend_doubt is none
+      and report.bend_line(fitted.bend, options.correction()) is some(line) {
     io.print_error(line)
   }
 
