@@ -3,13 +3,15 @@
 // A photo can't say which way is level or how far away the wall is, so everything is measured
 // against the wall's typical (median) panel. One panel that's off then gets all of the blame.
 //
-// The camera and the typical panel come from the *witnesses*, which search.stet chooses. Any
-// other panel is measured against them, and has no say in another panel's fit.
+// The camera and the typical panel come from the *witnesses*. Any other panel is measured against
+// them, and has no say in another panel's fit. This module only measures, and search.stet chooses
+// the witnesses.
 import vectors { Vec2, vec2 }
 import extra/space
 import ./dots { PanelDots }
+import ./framing { FramedPhoto }
 import ./layout { Offset, Pixels, Shift }
-import ./lens { Bend, BendPercent, Correction, Lens, PhotoSize }
+import ./lens { BendPercent, Correction }
 import ./median { low_median, median, median_point }
 import ./pattern { DotNumber }
 import ./scatter { Scatter }
@@ -103,37 +105,20 @@ fn offsets_of(wall: Wall, poses: [Pose<F64>], witnesses: [Int]) -> List<Offset> 
   moves.map(move => Offset { x: to_shift(move.x - typical.x), y: to_shift(move.y - typical.y) })
 }
 
-// The lens in the solver's units, where the photo's `origin` is at 0 and `unit` of its pixels
-// are 1.
-fn starting_lens(
-  correction: Correction,
-  is_mirrored: Bool,
-  origin: Vec2<F64>,
-  unit: F64,
-) -> Lens<F64> {
-  (photo, bend): (PhotoSize, Bend) = match correction {
-    :uncorrected => return lens.perfect
-    :given(size, given) => (size, given)
-    :measured(size) => (size, 0)
-  }
-
-  middle = photo.middle().times(vec2(1.0, if is_mirrored { -1.0 } else { 1.0 }))
-  lens.with_bend(bend, (middle - origin) / unit, middle.length() / unit)
+fn without_typo(photo: FramedPhoto, typo: Typo?) -> FramedPhoto {
+  var believed = photo
+  if typo is some(dot) { _ = believed.panels[dot.panel].remove(dot.index) }
+  believed
 }
 
 // Fits the camera to the witnesses, and then each other panel to that camera.
-fn solve_from(
-  panels: [List<Sighting>],
-  witnesses: [Int],
-  lens: Lens<F64>,
-  unknowns: Unknowns,
-  noise: F64,
-) -> Solution {
+fn solve_from(photo: FramedPhoto, witnesses: [Int], unknowns: Unknowns) -> Solution {
   require witnesses.is_sorted()
 
-  agreed = solver.solve(witnesses.map(panel => panels[panel]), noise, lens, unknowns)
+  noise = reading_noise / photo.unit
+  agreed = solver.solve(witnesses.map(panel => photo.panels[panel]), noise, photo.lens, unknowns)
   var poses = List<Pose<F64>>(), next = 0
-  for panel, sightings in panels {
+  for panel, sightings in photo.panels {
     if witnesses.get(next) == panel {
       poses.push(agreed.poses[next])
       next += 1
@@ -145,7 +130,42 @@ fn solve_from(
   Solution { lens: agreed.lens, camera: agreed.camera, poses }
 }
 
-// Returns a fit for each panel, given the dots of each. `witnesses` are panel numbers, in order.
+// `misses` has one for each of the panel's dots, in a `unit` of that many photo pixels.
+fn panel_fit(
+  seen: PanelDots,
+  pose: Pose<F64>,
+  offset: Offset,
+  misses: [F64],
+  unit: F64,
+) -> PanelFit {
+  worst = misses.find_max_by(miss => miss) else panic("every panel has dots")
+  spare_dots = if misses.size > dots.min_dots { 1 } else { 0 }
+  PanelFit {
+    tilt_degrees: pose.tilt.to_degrees(),
+    scale: pose.scale,
+    offset,
+    worst_dot: seen[worst].number,
+    worst_miss: misses[worst] * unit,
+    miss_without_typo: misses.sorted_by(miss => -miss)[spare_dots] * unit,
+  }
+}
+
+fn bend_of(solution: Solution) -> BendPercent {
+  BendPercent.from_float(solution.lens.bend() * 100.0, :half_up) else fail NoFit {}
+}
+
+fn scatter_of(
+  solution: Solution,
+  photo: FramedPhoto,
+  witnesses: [Int],
+  unknowns: Unknowns,
+) -> Scatter {
+  misses = witnesses.flat_map(panel => solution.misses(panel, photo.panels[panel]))
+  scatter.of(misses.map(miss => miss * photo.unit), unknowns.count(witnesses.size))
+}
+
+// Returns a fit for each panel, given the dots of each. `witnesses` are panel numbers, in order. A
+// typo has no say, but its miss is still measured.
 pub fn measure(
   wall: Wall,
   seen: [PanelDots],
@@ -155,50 +175,20 @@ pub fn measure(
 ) -> WallFit {
   require seen.size == wall.panel_count(), witnesses.size > 0
 
-  var panels = seen.map(panel_dots => sightings_of(wall, panel_dots))
-
-  // Some tools measure y upward, and some cameras mirror. No pose can undo that, so it's done here.
-  is_mirrored = scene.is_mirrored(witnesses.map(panel => panels[panel]))
-  if is_mirrored {
-    for edit sightings in panels {
-      for edit sighting in sightings { sighting.in_photo.y = -sighting.in_photo.y }
-    }
-  }
-
-  // The solver wants the photo centred on the wall, and zoomed so that a panel's radius is 1.
-  in_photo = witnesses.map(panel => scene.rough_pose(panels[panel]))
-  middle = median_point(in_photo.map(pose => pose.centre))
-  unit = median(in_photo.map(pose => pose.scale))
-  if unit == 0.0 { fail NoFit {} }
-  for edit sightings in panels {
-    for edit sighting in sightings { sighting.in_photo = (sighting.in_photo - middle) / unit }
-  }
-
-  lens = starting_lens(correction, is_mirrored, middle, unit)
-
+  sightings = seen.map(panel_dots => sightings_of(wall, panel_dots))
+  photo = framing.frame(sightings, witnesses, correction) else fail NoFit {}
+  believed = without_typo(photo, typo)
   unknowns: Unknowns = if correction is :measured(_) { :everything } else { :camera_and_poses }
-  var believed = copy panels
-  if typo is some(dot) { _ = believed[dot.panel].remove(dot.index) }
-  solution = solve_from(believed, witnesses, lens, unknowns, reading_noise / unit)
+  solution = solve_from(believed, witnesses, unknowns)
+
   poses = levelled(solution.poses, witnesses)
   offsets = offsets_of(wall, poses, witnesses)
-  fits = List.filled_by(poses.size, panel => {
-    misses = solution.misses(panel, panels[panel])
-    worst = misses.find_max_by(miss => miss) else panic("every panel has dots")
-    spare_dots = if misses.size > dots.min_dots { 1 } else { 0 }
-    PanelFit {
-      tilt_degrees: poses[panel].tilt.to_degrees(),
-      scale: poses[panel].scale,
-      offset: offsets[panel],
-      worst_dot: seen[panel][worst].number,
-      worst_miss: misses[worst] * unit,
-      miss_without_typo: misses.sorted_by(miss => -miss)[spare_dots] * unit,
-    }
-  })
-
-  bend = BendPercent.from_float(solution.lens.bend() * 100.0, :half_up) else fail NoFit {}
-
-  heard =
-    witnesses.flat_map(panel => solution.misses(panel, believed[panel])).map(miss => miss * unit)
-  WallFit { panels: fits, bend, scatter: scatter.of(heard, unknowns.count(witnesses.size)) }
+  WallFit {
+    panels: List.filled_by(seen.size, panel => {
+      misses = solution.misses(panel, photo.panels[panel])
+      panel_fit(seen[panel], poses[panel], offsets[panel], misses, photo.unit)
+    }),
+    bend: bend_of(solution),
+    scatter: scatter_of(solution, believed, witnesses, unknowns),
+  }
 }

@@ -2,7 +2,7 @@ import math { tau }
 import random
 import ./dots { Dot }
 import ./faults
-
+import ./lens { Bend }
 import ./photos {
   Hang, View, framed, hung_true, photo_pixel, photo_size, photograph, read_by_eye, through_lens,
 }
