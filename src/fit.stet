@@ -16,7 +16,8 @@ import ./median { low_median, median, median_point }
 import ./pattern { DotNumber }
 import ./scatter { Scatter }
 import ./scene { Pose, Sighting }
-import ./solver { Solution, Unknowns }
+import ./solution { Solution, Unknowns }
+import ./solver
 import ./wall { Wall }
 
 pub data PanelFit {

@@ -84,3 +84,12 @@ pub fn rough_pose(sightings: [Sighting]) -> Pose<F64> {
   centre = median_point(sightings.map(dot => dot.in_photo - dot.on_panel.rotate(axis)))
   Pose { tilt: space.angle_of(axis), scale: axis.length(), centre }
 }
+
+// Estimates a pose, given a camera and a lens.
+pub fn starting_pose(camera: Camera<F64>, lens: Lens<F64>, sightings: [Sighting]) -> Pose<F64> {
+  // A dot on the horizon is left where it is, since this is only a place to start from.
+  straightened = without_bend(sightings, lens)
+    .map(dot => Sighting { ..dot, in_photo: camera.straighten(dot.in_photo) else dot.in_photo })
+
+  rough_pose(straightened)
+}

@@ -6,6 +6,9 @@
 // 3. If no one mistake explains them, consensus.stet leaves panels out until the rest agree.
 //
 // Both work by the trials in evidence.stet. On a wall of two panels, pair.stet takes their place.
+//
+// Within any one fit, the solver also discounts a stray dot. If only one panel has a say, that
+// takes a search of its own, in `solver.solve_past_typo`.
 import ./blame { Account }
 import ./consensus
 import ./dots { PanelDots }

@@ -1,0 +1,42 @@
+// What the solver adjusts, and how it's scored.
+import ./lens { Lens }
+import ./scene { Camera, Pose, Sighting }
+
+pub data Solution { lens: Lens<F64>, camera: Camera<F64>, poses: List<Pose<F64>> }
+
+// How far each of a panel's dots is from where the solution puts it.
+pub fn Solution.misses(self, panel: Int, sightings: [Sighting]) -> List<F64> {
+  sightings.map(sighting => match @camera.locate(@poses[panel], sighting.on_panel) {
+    some(expected) => (sighting.in_photo - @lens.bent(expected)).length()
+    none => F64.infinity()
+  })
+}
+
+pub fn Solution.all_misses(self, panels: [List<Sighting>]) -> List<F64> {
+  var misses = List<F64>()
+  for panel, sightings in panels { misses.append(@misses(panel, sightings)) }
+  misses
+}
+
+// The Cauchy loss. It's least squares for misses within `spread`, and nearly ignores a dot that's
+// far beyond it, so a typing mistake shows up as one large miss and doesn't bend the fit.
+pub fn cost(misses: [F64], spread: F64) -> F64 {
+  misses.sum(miss => (miss / spread).powi(2).log1p())
+}
+
+// How much say a dot has under that loss.
+pub fn weight(miss: F64, spread: F64) -> F64 { 1.0 / (1.0 + (miss / spread).powi(2)) }
+
+// Which parts of a solution may change.
+pub type Unknowns =
+  | everything  // the lens's bend too
+  | camera_and_poses
+  | poses_only
+
+pub fn Unknowns.count(self, panels: Int) -> Int {
+  4 * panels + match self {
+    :everything => 5
+    :camera_and_poses => 4
+    :poses_only => 0
+  }
+}
