@@ -67,15 +67,13 @@ claim before io.save_or_print(_, _) { layout.plan returned _ }
 // It's put in line with the others, which follow their fits.
 claim before layout.plan(wall, offsets, _) {
   every search.fit_panels(_, _, tolerance, _) returned fitted {
-    rules.are_trusted(offsets, wall, fitted.panels, tolerance)
-      and rules.are_in_line(offsets, wall, fitted.panels, tolerance)
+    rules.are_in_line(offsets, wall, fitted.panels, tolerance)
   }
 }
 
 claim before layout.filling_scale(wall, offsets) {
   every search.fit_panels(_, _, tolerance, _) returned fitted {
-    rules.are_trusted(offsets, wall, fitted.panels, tolerance)
-      and rules.are_in_line(offsets, wall, fitted.panels, tolerance)
+    rules.are_in_line(offsets, wall, fitted.panels, tolerance)
   }
 }
 

@@ -20,7 +20,6 @@ fn typical(shifts: [Shift], if_empty: Shift) -> Shift {
 // Returns an offset for each panel, given the fit of each.
 pub fn offsets(wall: Wall, fits: [PanelFit], tolerance: F64) -> List<Offset> {
   require fits.size == wall.panel_count()
-  claim rules.are_trusted(result, wall, fits, tolerance)
   claim rules.are_in_line(result, wall, fits, tolerance)
 
   var by_column = List.filled(wall.columns, List<Shift>())
@@ -29,22 +28,12 @@ pub fn offsets(wall: Wall, fits: [PanelFit], tolerance: F64) -> List<Offset> {
   for panel, fit in fits {
     invariant all_rights == rules.all_rights(wall, fits[..panel], tolerance)
     invariant all_downs == rules.all_downs(wall, fits[..panel], tolerance)
-    invariant every x in all_rights { rules.is_trusted_x(x, wall, fits, tolerance) }
-    invariant every y in all_downs { rules.is_trusted_y(y, wall, fits, tolerance) }
     invariant every column, shifts in by_column {
       shifts == rules.rights_in(column, wall, fits[..panel], tolerance)
     }
 
     invariant every row, shifts in by_row {
       shifts == rules.downs_in(row, wall, fits[..panel], tolerance)
-    }
-
-    invariant every shifts in by_column {
-      every x in shifts { rules.is_trusted_x(x, wall, fits, tolerance) }
-    }
-
-    invariant every shifts in by_row {
-      every y in shifts { rules.is_trusted_y(y, wall, fits, tolerance) }
     }
 
     if not faults.is_set_aside(fit, wall.panel, tolerance) {

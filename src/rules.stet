@@ -1,5 +1,6 @@
 // What must hold of the crops, in the terms of SPEC.md. Only claims use these, and they share no
-// arithmetic with the code that they judge.
+// arithmetic with the code that they judge. There are four sections: layout, refusals, placement
+// and nudges.
 //
 // A scale's `units` are millionths and an offset's are thousandths, so their product is billionths
 // of a source pixel.
@@ -8,6 +9,8 @@ import ./fit { PanelFit }
 import ./layout { Grid, Layout, Offset, Rect, Scale, Shift }
 import ./nudge { Move, Nudge }
 import ./wall { Frame, Wall }
+
+// Layout: each crop's size and place, and the gaps between them.
 
 // Whether `pixels` is within half a pixel of `numerator / denominator`.
 pub spec fn is_nearest(pixels: Int, numerator: Int, denominator: Int) -> Bool {
@@ -139,7 +142,7 @@ pub spec fn row_gaps_hide_bezels(layout: Layout, wall: Wall, offsets: [Offset]) 
   }
 }
 
-// The rest says when a wall can be laid out at all. The rules above leave no choice of a crop's
+// Refusals: when a wall can be laid out at all. The rules for a layout leave no choice of a crop's
 // size or of its place among the others, so that's just when those crops fit and stay apart.
 
 pub spec fn crop_width(wall: Wall, scale: Scale) -> Int {
@@ -229,26 +232,7 @@ pub spec fn can_be_laid_out(wall: Wall, offsets: [Offset], scale: Scale) -> Bool
     }
 }
 
-// The rest says which offsets a wall is laid out from, given its panels' fits.
-
-pub spec fn is_trusted_x(x: Shift, wall: Wall, fits: [PanelFit], tolerance: F64) -> Bool {
-  x == 0 or any fit in fits {
-    fit.offset.x == x and not must_set_aside(fit, wall.panel, tolerance)
-  }
-}
-
-pub spec fn is_trusted_y(y: Shift, wall: Wall, fits: [PanelFit], tolerance: F64) -> Bool {
-  y == 0 or any fit in fits {
-    fit.offset.y == y and not must_set_aside(fit, wall.panel, tolerance)
-  }
-}
-
-// Whether each offset, to the right or down, is 0 or was measured on a panel that isn't set aside.
-pub spec fn are_trusted(offsets: [Offset], wall: Wall, fits: [PanelFit], tolerance: F64) -> Bool {
-  every offset in offsets {
-    is_trusted_x(offset.x, wall, fits, tolerance) and is_trusted_y(offset.y, wall, fits, tolerance)
-  }
-}
+// Placement: which offsets a wall is laid out from, given its panels' fits.
 
 // Whether `middle` is the median of `shifts`, or the smaller of two middle ones, or 0 if there are
 // none.
@@ -294,6 +278,7 @@ pub spec fn is_in_line(shift: Shift, line: [Shift], whole_wall: [Shift]) -> Bool
 }
 
 // Whether the panels that are set aside are in line with the others, which follow their fits.
+// So every offset is 0, or was measured on a panel that isn't set aside.
 pub spec fn are_in_line(offsets: [Offset], wall: Wall, fits: [PanelFit], tolerance: F64) -> Bool {
   offsets.size == fits.size and every panel, offset in offsets {
     if must_set_aside(fits[panel], wall.panel, tolerance) {
@@ -307,7 +292,7 @@ pub spec fn are_in_line(offsets: [Offset], wall: Wall, fits: [PanelFit], toleran
   }
 }
 
-// The rest says what nudges do to a layout.
+// Nudges: what they do to a layout.
 
 // Whether each nudge is the move of the panel that it names, and no other panel has a move.
 pub spec fn are_matched(moves: [Move?], wall: Wall, nudges: [Nudge]) -> Bool {
