@@ -4,17 +4,23 @@ import ./scene { Camera, Pose, Sighting }
 
 pub data Solution { lens: Lens<F64>, camera: Camera<F64>, poses: List<Pose<F64>> }
 
-// How far each of a panel's dots is from where the solution puts it.
+// How far a dot is from where the solution puts it.
+fn Solution.miss(self, panel: Int, sighting: Sighting) -> F64 {
+  expected = @camera.locate(@poses[panel], sighting.on_panel) else return F64.infinity()
+  (sighting.in_photo - @lens.bent(expected)).length()
+}
+
 pub fn Solution.misses(self, panel: Int, sightings: [Sighting]) -> List<F64> {
-  sightings.map(sighting => match @camera.locate(@poses[panel], sighting.on_panel) {
-    some(expected) => (sighting.in_photo - @lens.bent(expected)).length()
-    none => F64.infinity()
-  })
+  sightings.map(sighting => @miss(panel, sighting))
 }
 
 pub fn Solution.all_misses(self, panels: [List<Sighting>]) -> List<F64> {
   var misses = List<F64>()
-  for panel, sightings in panels { misses.append(@misses(panel, sightings)) }
+  misses.reserve(panels.sum(sightings => sightings.size))
+  for panel, sightings in panels {
+    for sighting in sightings { misses.push(@miss(panel, sighting)) }
+  }
+
   misses
 }
 
