@@ -1,27 +1,21 @@
 // Rule 6 of NOTES.md, for one mistake that the camera could bend to suit.
 import random
 import vectors { vec2 }
-import ./checks { verdict_from }
+import ./checks { all_but, all_panels, is_set_aside, named, severity, verdict_from }
 import ./lens { Bend, Correction }
 import ./photos {
-  Hang, View, framed, hung_true, mistype, photo_size, photograph, read_by_eye, shifted, some_dots,
-  through_lens, usual_photo,
+  Hang, View, corners, corners_and_middle, framed, hung_true, keep_dots, mistype, photo_size,
+  photograph, read_by_eye, shifted, some_dots, through_lens, usual_photo,
 }
 import ./samples { sample_wall }
 import ./search { Verdict, fit_panels }
 import ./wall { Wall }
 
-fn named(wall: Wall, fitted: Verdict) -> List<Int> {
-  List
-    .filled_by(fitted.panels.size, panel => panel)
-    .filter(panel => not faults.faults_of(fitted.panels[panel], wall.panel, 3.0).is_empty())
-}
-
 // The seams between the panels that aren't set aside are as they really hang.
 fn expect_true_seams(wall: Wall, fitted: Verdict, hangs: [Hang]) {
   var errors = List<(F64, F64)>()
   for panel, fit in fitted.panels {
-    if faults.is_set_aside(fit, wall.panel, 3.0) { continue }
+    if is_set_aside(wall, fit) { continue }
     errors.push((F64(fit.offset.x) - hangs[panel].x, F64(fit.offset.y) - hangs[panel].y))
   }
 
@@ -52,7 +46,7 @@ test "of five or more exact dots, any that's mistyped is named, and spoils no se
     var seen = copy sound
     mistype(edit seen[wrong][index], edit rng)
     fitted = fit_panels(wall, seen, correction: correction)
-    expect named(wall, fitted) == [wrong]
+    expect named(wall, fitted.panels) == [wrong]
     expect fitted.panels[wrong].worst_dot == seen[wrong][index].number
     expect fitted.bend_doubt is none and fitted.bend == (bend else 0)
     expect_true_seams(wall, fitted, hangs)
@@ -66,8 +60,8 @@ test "a panel is set aside just when the dots can't show which of them is mistyp
   dot = each(1, 3, 5, 7, 9)
   var seen = photograph(wall, hung_true(wall), View { side: 20.0 })
   seen[0][dot - 1].at.x += 60.0
-  seen[0] = seen[0].filter(entered => entered.number is 1 | 3 | 5 | 7 | 9)
-  expect faults.is_set_aside(fit_panels(wall, seen).panels[0], wall.panel, 3.0) == (dot != 5)
+  keep_dots(edit seen[0], corners_and_middle)
+  expect is_set_aside(wall, fit_panels(wall, seen).panels[0]) == (dot != 5)
 }
 
 type Misshape = wide | tall | swung
@@ -96,13 +90,12 @@ test "a panel that's well out of shape is named alone, and spoils no seam nor th
   wrong = [0, columns - 1, rng.below(columns)][rng.below(3)]
   hangs[wrong] = misshapen(hangs[wrong], misshape, edit rng)
   seen = through_lens(usual_photo(wall, hangs, edit rng), F64(bend))
-  sound = List.filled_by(columns, panel => panel).filter(panel => panel != wrong)
+  sound = all_but([wrong], wall)
   truth = verdict_from(wall, seen, sound, :given(photo_size, bend)).panels[wrong]
-  if faults.severity(truth, wall.panel, 3.0) < 1.6 { return }  // README.md's limit is 1.5.
+  if severity(wall, truth) < 1.6 { return }  // README.md's limit is 1.5.
   for correction in [Correction.measured(photo_size), :given(photo_size, bend)] {
     fitted = fit_panels(wall, seen, correction: correction)
-    expect named(wall, fitted) == [wrong]
-      and faults.is_set_aside(fitted.panels[wrong], wall.panel, 3.0)
+    expect named(wall, fitted.panels) == [wrong] and is_set_aside(wall, fitted.panels[wrong])
     expect fitted.bend_doubt is none and fitted.bend == bend
     expect_true_seams(wall, fitted, hangs)
   }
@@ -119,10 +112,10 @@ test "with nine dots read to the nearest pixel, a narrow end panel has no say ei
   var hangs = shifted(wall, edit rng)
   hangs[columns - 1].stretch.x = 0.95
   seen = read_by_eye(through_lens(usual_photo(wall, hangs, edit rng), F64(bend)))
-  sound = List.filled_by(columns - 1, panel => panel)
+  sound = all_but([columns - 1], wall)
   fitted = fit_panels(wall, seen, correction: :measured(photo_size))
   expect fitted == verdict_from(wall, seen, sound, :measured(photo_size))
-  expect named(wall, fitted) == [columns - 1]
+  expect named(wall, fitted.panels) == [columns - 1]
 }
 
 test "of two panels that differ in shape, neither is followed, and the bend is still true" (
@@ -135,7 +128,7 @@ test "of two panels that differ in shape, neither is followed, and the bend is s
   hangs[rng.below(2)] = misshapen(Hang {}, :wide, edit rng)
   seen = through_lens(usual_photo(wall, hangs, edit rng), F64(bend))
   fitted = fit_panels(wall, seen, correction: :measured(photo_size))
-  expect fitted.panels.all(fit => faults.is_set_aside(fit, wall.panel, 3.0))
+  expect fitted.panels.all(fit => is_set_aside(wall, fit))
   expect fitted.bend_doubt is none and fitted.bend == bend
 }
 
@@ -145,12 +138,9 @@ test "with five dots each, that doesn't pass for one mistyped dot and a bend" {
   var hangs = hung_true(wall)
   hangs[each(0, 1)].stretch = each(vec2(0.95, 1.0), vec2(1.0, 1.08))
   var seen = framed(photograph(wall, hangs, View { side: each(-20.0, 10.0) }), 0.8, vec2(0.0, 0.0))
-  for panel in 0..2 {
-    seen[panel] = seen[panel].filter(dot => entered[panel].contains("{dot.number}"))
-  }
-
+  for panel in 0..2 { keep_dots(edit seen[panel], entered[panel]) }
   fitted = fit_panels(wall, seen, correction: :measured(photo_size))
-  expect fitted.panels.all(fit => faults.is_set_aside(fit, wall.panel, 3.0))
+  expect fitted.panels.all(fit => is_set_aside(wall, fit))
   expect fitted.bend_doubt is not none or fitted.bend == 0
 }
 
@@ -165,9 +155,8 @@ test "on a sound wall, reading noise gets no dot or panel left out" (
   var rng = random.new(seed)
   photo = through_lens(usual_photo(wall, shifted(wall, edit rng), edit rng), F64(bend else 0))
   seen = some_dots(read_by_eye(photo), count, edit rng)
-  everyone = List.filled_by(seen.size, panel => panel)
   expect fit_panels(wall, seen, correction: correction)
-    == verdict_from(wall, seen, everyone, correction)
+    == verdict_from(wall, seen, all_panels(wall), correction)
 }
 
 test "nor does a slight bend that isn't corrected for" {
@@ -175,8 +164,7 @@ test "nor does a slight bend that isn't corrected for" {
   square_on =
     framed(photograph(wall, hung_true(wall), View { side: each(0.0, 20.0) }), 0.9, vec2(0.0, 0.0))
   seen = through_lens(square_on, each(-1.0, 1.0))
-  expect fit_panels(wall, seen)
-    == verdict_from(wall, seen, List.filled_by(seen.size, panel => panel))
+  expect fit_panels(wall, seen) == verdict_from(wall, seen, all_panels(wall))
 }
 
 test "a bend is in doubt if it rests on four dots, or on which of two panels is wrong" {
@@ -187,7 +175,7 @@ test "a bend is in doubt if it rests on four dots, or on which of two panels is 
   expect fit_panels(wall, two_bends, correction: :measured(photo_size)).bend_doubt == :disputed
 
   var four_dots = through_lens(photo, -4.0)
-  four_dots[0] = four_dots[0].filter(dot => dot.number is 1 | 3 | 7 | 9)
+  keep_dots(edit four_dots[0], corners)
   for index in 0..9 { four_dots[1][index].at = photo[1][(index + 1) % 9].at }
   expect fit_panels(wall, four_dots, correction: :measured(photo_size)).bend_doubt == :too_few_dots
   for seen in [two_bends[..], four_dots[..]] {

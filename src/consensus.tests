@@ -1,19 +1,17 @@
 // Rule 6 of NOTES.md, for panels whose dots are wrong together.
-import random
 import vectors { Vec2, vec2 }
-import ./checks { verdict_from }
+import ./checks { all_but, all_panels, is_set_aside, named, severity, verdict_from }
 import ./dots { Dot, PanelDots }
-import ./fit { PanelFit, Typo }
+import ./fit { Typo }
 import ./lens { Bend, Correction }
 import ./photos {
-  Hang, View, hung_true, mistype, photo_size, photograph, read_by_eye, shifted, some_dots,
+  Hang, Roll, Slant, View, all_nine, corners, corners_and_middle, from_the_side, hung_true,
+  keep_dots, keep_dots_of_all, mistype, photo_size, photograph, read_by_eye, shifted, some_dots,
   through_lens, usual_photo,
 }
 import ./samples { sample_wall }
 import ./search { fit_panels }
 import ./wall { Wall }
-
-const from_the_side = View { side: 25.0, above: -10.0, roll: 4.0 }
 
 type Mistake =
   | moved_right
@@ -56,12 +54,6 @@ fn entered_with(mistake: Mistake, wrong: [Int], wall: Wall, view: View) -> List<
   seen
 }
 
-fn named(wall: Wall, fits: [PanelFit]) -> List<Int> {
-  List
-    .filled_by(fits.size, panel => panel)
-    .filter(panel => not faults.faults_of(fits[panel], wall.panel, 3.0).is_empty())
-}
-
 // The wrong panels are named, and the others are found to hang true, as they do.
 fn expect_only_blamed(
   wrong: [Int],
@@ -92,17 +84,13 @@ test "the same goes when only the corner dots are entered, for it or for the oth
   is_wrong_one_short = each(true, false)
   var seen = entered_with(each(Mistake.all), [wrong], wall, from_the_side)
   for panel in 0..3 {
-    if (panel == wrong) == is_wrong_one_short {
-      seen[panel] = seen[panel].filter(dot => dot.number is 1 | 3 | 7 | 9)
-    }
+    if (panel == wrong) == is_wrong_one_short { keep_dots(edit seen[panel], corners) }
   }
 
   expect_only_blamed([wrong], wall, seen)
 }
 
 type Count = Int where 2 <= it <= 4
-type Slant = Int where -40 <= it <= 40
-type Roll = Int where -180 <= it <= 180
 
 test "the same goes from wherever the photo was taken" (
   rows: Count,
@@ -128,9 +116,7 @@ test "several panels with the same mistake are all named, and spoil no other" {
 test "panels that were read from a second photo are named, and spoil no other" {
   (rows, columns, first_wrong) = each((1, 6, 4), (2, 3, 2), (3, 3, 2), (6, 6, 4), (10, 10, 7))
   wall = sample_wall(rows, columns)
-  wrong = List
-    .filled_by(wall.panel_count(), panel => panel)
-    .filter(panel => wall.column_of(panel) >= first_wrong)
+  wrong = all_panels(wall).filter(panel => wall.column_of(panel) >= first_wrong)
   view = View { side: each(10.0, 20.0), above: 5.0, roll: 1.0 }
   expect_only_blamed(wrong, wall, entered_with(:from_another_photo, wrong, wall, view))
 }
@@ -141,7 +127,7 @@ type Spread = by_rows | by_columns | scattered
 
 // Returns `count` panels in order: the first in rows, the first in columns, or any.
 fn some_panels(wall: Wall, count: Int, spread: Spread, edit rng: random.Rng) -> List<Int> {
-  var panels = List.filled_by(wall.panel_count(), panel => panel)
+  var panels = all_panels(wall)
   match spread {
     :by_rows => {}
     :by_columns => panels.sort_by(panel => wall.column_of(panel))
@@ -170,9 +156,9 @@ test "whichever minority of a wall is plainly wrong, just those are named, and s
     seen = entered_with(mistake, wrong, wall, view)
 
     // A mistake can leave a panel about where it was, and then it may rightly go unnamed.
-    sound = List.filled_by(wall.panel_count(), panel => panel).filter(panel => not wrong.has(panel))
+    sound = all_but(wrong, wall)
     truth = verdict_from(wall, seen, sound).panels
-    if wrong.all(panel => faults.severity(truth[panel], wall.panel, 3.0) > 2.0) {
+    if wrong.all(panel => severity(wall, truth[panel]) > 2.0) {
       expect_only_blamed(wrong, wall, seen)
     }
   }
@@ -187,14 +173,10 @@ test "with reading noise, the other panels' fits are exactly as if the wrong one
   expect first[..3] == second[..3]
 }
 
-fn all_but(wrong: Int, wall: Wall) -> List<Int> {
-  List.filled_by(wall.panel_count(), panel => panel).filter(panel => panel != wrong)
-}
-
 test "a sound panel that was left out along with the wrong one is brought back" {
   wall = sample_wall(3, 3)
   seen = read_by_eye(entered_with(each(Mistake.all), [8], wall, from_the_side))
-  expect fit_panels(wall, seen) == verdict_from(wall, seen, all_but(8, wall))
+  expect fit_panels(wall, seen) == verdict_from(wall, seen, all_but([8], wall))
 }
 
 test "a mistake near the tolerance is either overlooked, or named and left out" {
@@ -203,12 +185,12 @@ test "a mistake near the tolerance is either overlooked, or named and left out" 
   stretch = 0.002 * F64(each(1..=20))
   var seen = photograph(wall, hung_true(wall), from_the_side)
   seen[0] = seen[0].map(dot => Dot { ..dot, at: dot.at.times(vec2(1.0 + stretch, 1.0)) })
-  for edit panel in seen { panel = panel.filter(dot => dot.number is 1 | 3 | 7 | 9) }
+  keep_dots_of_all(edit seen, corners)
   fits = fit_panels(wall, seen).panels
   if named(wall, fits) == [] {
     expect stretch < 0.025
   } else {
-    expect named(wall, fits) == [0] and fits == verdict_from(wall, seen, all_but(0, wall)).panels
+    expect named(wall, fits) == [0] and fits == verdict_from(wall, seen, all_but([0], wall)).panels
   }
 }
 
@@ -250,10 +232,10 @@ test "a panel with one mistyped dot is still a witness, if it has a dot to spare
   seen[1][4].at.x += 50.0
   expect fit_panels(wall, seen)
     == verdict_from(wall, seen, [0, 1, 2], typo: Typo { panel: 1, index: 4 })
-  seen[1] = seen[1].filter(dot => dot.number is 1 | 3 | 5 | 7 | 9)
+  keep_dots(edit seen[1], corners_and_middle)
   expect fit_panels(wall, seen)
     == verdict_from(wall, seen, [0, 1, 2], typo: Typo { panel: 1, index: 2 })
-  seen[1] = seen[1].filter(dot => dot.number != 9)
+  keep_dots(edit seen[1], "1357")
   expect fit_panels(wall, seen) == verdict_from(wall, seen, [0, 2])
 }
 
@@ -261,7 +243,7 @@ test "a panel within the tolerance is still a witness" {
   wall = sample_wall(2, 2)
   var seen = photograph(wall, hung_true(wall), from_the_side)
   for dot in [0, 4, 7] { seen[1][dot].at.y += 6.0 }
-  expect fit_panels(wall, seen, 3.0) == verdict_from(wall, seen, [0, 2, 3])
+  expect fit_panels(wall, seen, faults.default_tolerance) == verdict_from(wall, seen, [0, 2, 3])
   expect fit_panels(wall, seen, 10.0) == verdict_from(wall, seen, [0, 1, 2, 3])
 }
 
@@ -287,14 +269,11 @@ test "through a bent lens too, wrong panels are named, and spoil neither the oth
 
 test "with reading noise, the bend is exactly as if the wrong panel weren't there" {
   wall = sample_wall(2, 2)
-  entered = each("123456789", "1379")
+  entered = each(all_nine, corners)
   fits = [Mistake.all_zero, each(Mistake.stretched, :from_another_photo, :moved_right)].map(
     mistake => {
       var seen = read_by_eye(through_lens(entered_with(mistake, [3], wall, from_the_side), -4.0))
-      for edit panel in seen {
-        panel = panel.filter(dot => entered.contains("{dot.number}"))
-      }
-
+      keep_dots_of_all(edit seen, entered)
       fit_panels(wall, seen, correction: :measured(photo_size))
     }
   )
@@ -321,10 +300,10 @@ test "one mistyped dot gets no other panel set aside, and a panel that's set asi
     seen[wrong] = copy sound[wrong][..count]
     mistype(edit seen[wrong][index], edit rng)
     fitted = fit_panels(wall, seen, correction: correction)
-    without = verdict_from(wall, seen, all_but(wrong, wall), correction)
-    for panel in all_but(wrong, wall) {
-      expect not faults.is_set_aside(fitted.panels[panel], wall.panel, 3.0)
-      if faults.is_set_aside(fitted.panels[wrong], wall.panel, 3.0) {
+    without = verdict_from(wall, seen, all_but([wrong], wall), correction)
+    for panel in all_but([wrong], wall) {
+      expect not is_set_aside(wall, fitted.panels[panel])
+      if is_set_aside(wall, fitted.panels[wrong]) {
         expect fitted.bend == without.bend and fitted.panels[panel] == without.panels[panel]
       }
     }

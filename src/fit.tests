@@ -1,32 +1,18 @@
 import math { tau }
 import random
+import ./checks { error_in, expect_fit, faults_in, is_set_aside, offset_error }
 import ./dots { Dot }
 import ./faults
 import ./lens { Bend }
 import ./photos {
-  Hang, View, framed, hung_true, photo_pixel, photo_size, photograph, read_by_eye, through_lens,
+  Hang, Roll, Slant, View, all_nine, corners, framed, from_the_side, hung_true, keep_dots_of_all,
+  mirrored, photo_pixel, photo_size, photograph, read_by_eye, shifted, through_lens,
 }
 import ./samples { sample_wall }
 import ./search { fit_panels }
 import ./wall { Bezels, PanelCount, Resolution }
 
-const from_the_side = View { side: 25.0, above: -10.0, roll: 4.0 }
-
-fn error_in(fit: PanelFit, hang: Hang) -> Vec2<F64> {
-  vec2(F64(fit.offset.x) - hang.x, F64(fit.offset.y) - hang.y)
-}
-
-fn offset_error(fit: PanelFit, hang: Hang) -> F64 { error_in(fit, hang).length() }
-
-fn expect_fit(fit: PanelFit, hang: Hang) {
-  expect (fit.tilt_degrees - hang.tilt).abs() < 1e-3
-  expect (fit.scale - hang.scale).abs() < 1e-5
-  expect offset_error(fit, hang) < 0.02
-}
-
 type Count = Int where 2 <= it <= 5
-type Slant = Int where -50 <= it <= 50
-type Roll = Int where -180 <= it <= 180
 type Percent = Int where -100 <= it <= 100
 
 test "one crooked panel is found exactly, from wherever the photo was taken" (
@@ -64,7 +50,7 @@ test "every panel may be crooked, and four dots are enough" {
     Hang { tilt: -0.4, scale: 1.001, x: -0.7, y: -1.0 },
   ]
   var seen = photograph(wall, hangs, from_the_side)
-  for edit panel in seen { panel = panel.filter(dot => dot.number is 1 | 3 | 7 | 9) }
+  keep_dots_of_all(edit seen, corners)
   for panel, fit in fit_panels(wall, seen).panels { expect_fit(fit, hangs[panel]) }
 }
 
@@ -72,15 +58,12 @@ test "a mirrored photo gives the same fit, whichever dots were entered" {
   wall = sample_wall(2, 2)
   hangs = [Hang {}, Hang { tilt: 0.3, x: 3.0, y: 2.0 }, Hang {}, Hang {}]
   mirror = each(vec2(1.0, 1.0), vec2(1.0, -1.0), vec2(-1.0, 1.0))
-  entered = each("123456789", "1379", "2468", "1357", "1235")
+  entered = each(all_nine, corners, "2468", "1357", "1235")
   var seen = photograph(wall, hangs, from_the_side)
-  for edit panel in seen {
-    panel = panel
-      .filter(dot => entered.contains("{dot.number}"))
-      .map(dot => Dot { ..dot, at: dot.at.times(mirror) })
+  keep_dots_of_all(edit seen, entered)
+  for panel, fit in fit_panels(wall, mirrored(seen, mirror)).panels {
+    expect_fit(fit, hangs[panel])
   }
-
-  for panel, fit in fit_panels(wall, seen).panels { expect_fit(fit, hangs[panel]) }
 }
 
 test "panels of any shape can be fitted, with any bezels" {
@@ -191,15 +174,11 @@ test "dots read to the nearest pixel leave the seams about as far out as the dot
 // pixels, about a quarter above the worst that 300 photos of each wall gave.
 test "a single row or column of shifted panels is measured almost as well, and none is named" {
   (rows, columns) = each((1, 2), (1, 3), (1, 4), (1, 8), (4, 1))
-  (entered, typical_limit, worst_limit) = each(("123456789", 0.7, 2.5), ("1379", 0.9, 3.0))
+  (entered, typical_limit, worst_limit) = each((all_nine, 0.7, 2.5), (corners, 0.9, 3.0))
   wall = sample_wall(rows, columns)
   var errors = List<F64>(), rng = random.new(1)
   for _ in 0..60 {
-    hangs = List.filled_by(wall.panel_count(), _ => Hang {
-      x: rng.float() * 8.0 - 4.0,
-      y: rng.float() * 8.0 - 4.0,
-    })
-
+    hangs = shifted(wall, edit rng)
     view = View {
       side: rng.float() * 60.0 - 30.0,
       above: rng.float() * 30.0 - 15.0,
@@ -207,13 +186,10 @@ test "a single row or column of shifted panels is measured almost as well, and n
     }
 
     var seen = read_by_eye(photograph(wall, hangs, view))
-    for edit panel in seen {
-      panel = panel.filter(dot => entered.contains("{dot.number}"))
-    }
-
+    keep_dots_of_all(edit seen, entered)
     fits = fit_panels(wall, seen).panels
     for panel, fit in fits {
-      expect faults.faults_of(fit, wall.panel, 3.0) == []
+      expect faults_in(wall, fit) == []
       expect fit.tilt_degrees.abs() < 0.15
       if panel == 0 { continue }
       step = error_in(fit, hangs[panel]) - error_in(fits[panel - 1], hangs[panel - 1])
@@ -233,8 +209,7 @@ test "in a noisy single row, a mistyped dot is named and the seams stay as good"
   fits = fit_panels(wall, seen).panels
   expect fits[mistyped].worst_dot == dot + 1
   for panel, fit in fits {
-    expect faults.faults_of(fit, wall.panel, 3.0)
-      == if panel == mistyped { [:stray_dot] } else { [] }
+    expect faults_in(wall, fit) == if panel == mistyped { [:stray_dot] } else { [] }
     if panel == 0 { continue }
     step = error_in(fit, Hang {}) - error_in(fits[panel - 1], Hang {})
     expect step.length() / photo_pixel(wall) < 2.5
@@ -272,8 +247,7 @@ fn any_photo(wall: Wall, hangs: [Hang], zoom: F64, edit rng: random.Rng) -> List
   }
 
   mirror = vec2(1.0, if rng.below(2) == 0 { 1.0 } else { -1.0 })
-  seen: List<PanelDots> = photograph(wall, hangs, view)
-    .map(panel => panel.map(dot => Dot { ..dot, at: dot.at.times(mirror) }))
+  seen = mirrored(photograph(wall, hangs, view), mirror)
   framed(seen, zoom, vec2(rng.float() * 2.0 - 1.0, rng.float() * 2.0 - 1.0))
 }
 
@@ -361,7 +335,7 @@ test "with dots read to the nearest pixel, a measured bend leaves each panel wit
     fit_panels(wall, read_by_eye(through_lens(seen, bend)), correction: :measured(photo_size))
   expect (F64(fitted.bend) - bend).abs() < 0.2
   for fit in fitted.panels {
-    expect faults.faults_of(fit, wall.panel, 3.0) == [] and offset_error(fit, Hang {}) < 2.0
+    expect faults_in(wall, fit) == [] and offset_error(fit, Hang {}) < 2.0
   }
 }
 
@@ -382,8 +356,7 @@ test "while the bend is measured, any one mistyped dot of nine is still picked o
     fits = fit_panels(wall, seen, correction: :measured(photo_size)).panels
     expect fits[mistyped].worst_dot == dot
     for panel, fit in fits {
-      expect faults.faults_of(fit, wall.panel, 3.0)
-        == if panel == mistyped { [:stray_dot] } else { [] }
+      expect faults_in(wall, fit) == if panel == mistyped { [:stray_dot] } else { [] }
     }
   }
 }
@@ -396,7 +369,7 @@ test "on a wall with more panels than the solver's sample, a wrong one has no sa
     through_lens(framed(photograph(wall, hangs, from_the_side), 0.9, vec2(-1.0, 0.5)), -7.5)
   seen[48] = seen[0]
   fitted = fit_panels(wall, seen, correction: :measured(photo_size))
-  expect fitted.bend == -7.5 and faults.is_set_aside(fitted.panels[48], wall.panel, 3.0)
+  expect fitted.bend == -7.5 and is_set_aside(wall, fitted.panels[48])
   for panel, fit in fitted.panels[..48] { expect_fit(fit, hangs[panel]) }
 }
 
@@ -448,7 +421,7 @@ fn expect_found_true(rows: PanelCount, columns: PanelCount, format: Format, view
     fitted = fit_panels(wall, seen, correction: correction)
     expect fitted.bend == 0
     for fit in fitted.panels {
-      expect faults.faults_of(fit, panel, 3.0) == []
+      expect faults_in(wall, fit) == []
       expect_fit(fit, Hang {})
     }
   }

@@ -3,7 +3,10 @@ import json
 import vectors { vec2 }
 import server/scenarios { CommandResult, read_file, run_command, write_file }
 import ./wall { Bezels, Frame, PanelCount, Resolution }
-import ./photos { Hang, View, framed, photograph, read_by_eye, through_lens }
+import ./photos {
+  Hang, View, all_nine, corners, corners_and_middle, framed, keep_dots, photograph, read_by_eye,
+  through_lens,
+}
 import ./samples { sample_wall, sample_wall_json }
 
 fn with_tool(scene: fn()) {
@@ -240,7 +243,7 @@ test "whatever is wrong with a panel, and wherever it seems to be, it's put in l
     for dot in [0, 5] { seen[wrong][dot].at.x += far }
   } else if trouble == :stray_dot_of_four {
     seen[wrong][0].at.x += far
-    seen[wrong] = seen[wrong].filter(dot => dot.number is 1 | 3 | 7 | 9)
+    keep_dots(edit seen[wrong], corners)
   }
 
   // It has one or two others in its column and in its row, so the low median is the least.
@@ -388,11 +391,11 @@ test "measuring a bend takes nine dots in all, and giving one doesn't" with scen
   with_tool(() => {
     resize_wall(1, 2)
     var seen = bent_photo_of([Hang {}, Hang {}], -4.5)
-    seen[0] = seen[0].filter(dot => dot.number is 1 | 3 | 7 | 9)
-    seen[1] = seen[1].filter(dot => dot.number is 1 | 3 | 5 | 7 | 9)
+    keep_dots(edit seen[0], corners)
+    keep_dots(edit seen[1], corners_and_middle)
     nine = crop_from(seen, "--photo 6000x4000")
     expect nine.exit_code == 0 and nine.stderr.contains("lens bend -4.50% (measured)")
-    seen[1] = seen[1].filter(dot => dot.number != 5)
+    keep_dots(edit seen[1], corners)
     expect crop_from(seen, "--photo 6000x4000") == refused(
       "dots.csv: measuring the lens's bend takes at least 9 dots, but there are 8: "
         + "enter more, or give a known bend with --bend"
@@ -407,10 +410,10 @@ test "no bend is made up from four dots, when a wall's other panel doesn't fit" 
     var seen = bent_photo_of([Hang {}, Hang {}], -4.5)
     right = seen[1]
     seen[1] = right.map(dot => dots.Dot { ..dot, at: right[dot.number % 9].at })
-    seen[0] = seen[0].filter(dot => dot.number is 1 | 3 | 5 | 7 | 9)
+    keep_dots(edit seen[0], corners_and_middle)
     five = crop_from(seen, "--photo 6000x4000")
     expect five.exit_code == 1 and five.stderr.contains("lens bend -4.50% (measured)")
-    seen[0] = seen[0].filter(dot => dot.number != 5)
+    keep_dots(edit seen[0], corners)
     four = crop_from(seen, "--photo 6000x4000")
     expect four.exit_code == 2 and four.stdout == "" and not four.stderr.contains("(measured)")
     expect poor_lines(four) is [line] and line.starts_with("poor fit: r1c2: ")
@@ -693,8 +696,8 @@ const last_one_shifted = [Hang {}, Hang {}, Hang {}, Hang { x: 4.0, y: 3.0 }]
 test "a panel with one stray dot among five or more still follows its fit" with scenarios {
   var seen = square_on(last_one_shifted, 2)
   seen[3][4].at.x += 90.0
-  entered = each("123456789", "13579")
-  seen[3] = seen[3].filter(dot => entered.contains("{dot.number}"))
+  entered = each(all_nine, corners_and_middle)
+  keep_dots(edit seen[3], entered)
   with_tool(() => {
     result = crop_small_panels(seen, 2, Frame { width: 1700, height: 900 })
     expect_crops(result, [43, 853, 43, 857], [43, 43, 453, 456], 2)
@@ -706,7 +709,7 @@ test "a panel with one stray dot among four is set aside, if it's past the toler
     with scenarios {
   var seen = square_on(last_one_shifted, 2)
   seen[3][8].at.x += 90.0
-  seen[3] = seen[3].filter(dot => dot.number is 1 | 3 | 7 | 9)
+  keep_dots(edit seen[3], corners)
   source = Frame { width: 1700, height: 900 }
   with_tool(() => {
     result = crop_small_panels(seen, 2, source)

@@ -22,6 +22,12 @@ pub data Hang {
 // distance from the wall's middle is in lengths of its longer side.
 pub data View { side: F64 = 0.0, above: F64 = 0.0, roll: F64 = 0.0, distance: F64 = 1.2 }
 
+pub const from_the_side = View { side: 25.0, above: -10.0, roll: 4.0 }
+
+// Whole degrees, for a view that a test draws.
+pub type Slant = Int where -50 <= it <= 50
+pub type Roll = Int where -180 <= it <= 180
+
 pub fn hung_true(wall: Wall) -> List<Hang> { List.filled(wall.panel_count(), Hang {}) }
 
 fn turn(x: F64, y: F64, degrees: F64) -> (F64, F64) {
@@ -70,6 +76,11 @@ pub fn photograph(wall: Wall, hangs: [Hang], view: View) -> List<PanelDots> {
 // The dots as a person would read them, to the nearest pixel of the photo.
 pub fn read_by_eye(seen: [PanelDots]) -> List<PanelDots> {
   seen.map(panel => panel.map(dot => Dot { ..dot, at: dot.at.map(F64.round) }))
+}
+
+// Each part of `mirror` is 1, or -1 to flip that way.
+pub fn mirrored(seen: [PanelDots], mirror: Vec2<F64>) -> List<PanelDots> {
+  seen.map(panel => panel.map(dot => Dot { ..dot, at: dot.at.times(mirror) }))
 }
 
 pub const photo_size = PhotoSize { width: 6000, height: 4000 }
@@ -122,6 +133,19 @@ pub fn usual_photo(wall: Wall, hangs: [Hang], edit rng: random.Rng) -> List<Pane
   }
 
   framed(photograph(wall, hangs, view), 0.7 + 0.25 * rng.float(), Vec2.zero())
+}
+
+// Dots are listed by their numbers, in one word.
+pub const all_nine = "123456789"
+pub const corners = "1379"
+pub const corners_and_middle = "13579"
+
+pub fn keep_dots(edit panel: PanelDots, entered: Str) {
+  panel = panel.filter(dot => entered.contains("{dot.number}"))
+}
+
+pub fn keep_dots_of_all(edit seen: [PanelDots], entered: Str) {
+  for edit panel in seen { keep_dots(edit panel, entered) }
 }
 
 // Keeps any `count` of each panel's dots.
