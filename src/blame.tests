@@ -1,68 +1,17 @@
-// Rule 6 of NOTES.md, for one mistake that the camera could bend to suit.
+// Rule 6 of NOTES.md, for one misshapen panel that the camera could bend to suit, and for sound
+// walls, on which nothing should be blamed. Mistyped dots are in mistyped_dot.tests.
 import random
 import vectors { vec2 }
-import ./checks { all_but, all_panels, is_set_aside, named, severity, verdict_from }
+import ./checks {
+  all_but, all_panels, expect_true_seams, is_set_aside, named, severity, verdict_from,
+}
 import ./lens { Bend, Correction }
 import ./photos {
-  Hang, View, corners, corners_and_middle, framed, hung_true, keep_dots, mistype, photo_size,
-  photograph, read_by_eye, shifted, some_dots, through_lens, usual_photo,
+  Hang, View, corners, framed, hung_true, keep_dots, photo_size, photograph, read_by_eye, shifted,
+  some_dots, through_lens, usual_photo,
 }
-import ./samples { sample_wall }
-import ./search { Verdict, fit_panels }
-import ./wall { Wall }
-
-// The seams between the panels that aren't set aside are as they really hang.
-fn expect_true_seams(wall: Wall, fitted: Verdict, hangs: [Hang]) {
-  var errors = List<(F64, F64)>()
-  for panel, fit in fitted.panels {
-    if is_set_aside(wall, fit) { continue }
-    errors.push((F64(fit.offset.x) - hangs[panel].x, F64(fit.offset.y) - hangs[panel].y))
-  }
-
-  for (x, y) in errors {
-    expect (x - errors[0].0).abs() < 0.02 and (y - errors[0].1).abs() < 0.02
-  }
-}
-
-type Shape = Int where 0 <= it < shapes.size
-const shapes = [(1, 2), (2, 1), (1, 3), (1, 4), (2, 2), (1, 6), (1, 12)]
-type DotCount = Int where 5 <= it <= 9
-
-test "of five or more exact dots, any that's mistyped is named, and spoils no seam nor the bend" (
-  shape: Shape,
-  count: DotCount,
-  bend: Bend?,
-  seed: u32,
-) {
-  set_time_limit(120s)
-  wall = sample_wall(shapes[shape].0, shapes[shape].1)
-  correction: Correction = if bend is none { :uncorrected } else { :measured(photo_size) }
-  var rng = random.new(seed)
-  hangs = shifted(wall, edit rng)
-  photo = through_lens(usual_photo(wall, hangs, edit rng), F64(bend else 0))
-  sound = some_dots(photo, count, edit rng)
-  wrong = rng.below(sound.size)
-  for index in 0..count {
-    var seen = copy sound
-    mistype(edit seen[wrong][index], edit rng)
-    fitted = fit_panels(wall, seen, correction: correction)
-    expect named(wall, fitted.panels) == [wrong]
-    expect fitted.panels[wrong].worst_dot == seen[wrong][index].number
-    expect fitted.bend_doubt is none and fitted.bend == (bend else 0)
-    expect_true_seams(wall, fitted, hangs)
-  }
-}
-
-// Of a lone panel's corners and middle, a corner could be any of the three dots on its diagonal.
-// Only the middle is on both.
-test "a panel is set aside just when the dots can't show which of them is mistyped" {
-  wall = sample_wall(1, 1)
-  dot = each(1, 3, 5, 7, 9)
-  var seen = photograph(wall, hung_true(wall), View { side: 20.0 })
-  seen[0][dot - 1].at.x += 60.0
-  keep_dots(edit seen[0], corners_and_middle)
-  expect is_set_aside(wall, fit_panels(wall, seen).panels[0]) == (dot != 5)
-}
+import ./samples { DotCount, SmallShape, sample_wall, small_wall }
+import ./search { fit_panels }
 
 type Misshape = wide | tall | swung
 type RowLength = Int where 3 <= it <= 8
@@ -145,12 +94,12 @@ test "with five dots each, that doesn't pass for one mistyped dot and a bend" {
 }
 
 test "on a sound wall, reading noise gets no dot or panel left out" (
-  shape: Shape,
+  shape: SmallShape,
   count: DotCount,
   bend: Bend?,
   seed: u32,
 ) {
-  wall = sample_wall(shapes[shape].0, shapes[shape].1)
+  wall = small_wall(shape)
   correction: Correction = if bend is none { :uncorrected } else { :measured(photo_size) }
   var rng = random.new(seed)
   photo = through_lens(usual_photo(wall, shifted(wall, edit rng), edit rng), F64(bend else 0))

@@ -43,6 +43,19 @@ pub fn expect_fit(fit: PanelFit, hang: Hang) {
   expect offset_error(fit, hang) < 0.02
 }
 
+// The seams between the panels that aren't set aside are as they really hang.
+pub fn expect_true_seams(wall: Wall, fitted: Verdict, hangs: [Hang]) {
+  var errors = List<(F64, F64)>()
+  for panel, fit in fitted.panels {
+    if is_set_aside(wall, fit) { continue }
+    errors.push((F64(fit.offset.x) - hangs[panel].x, F64(fit.offset.y) - hangs[panel].y))
+  }
+
+  for (x, y) in errors {
+    expect (x - errors[0].0).abs() < 0.02 and (y - errors[0].1).abs() < 0.02
+  }
+}
+
 // The verdict if just these witnesses have a say, no panel is a suspect, and the bend is known.
 pub fn verdict_from(
   wall: Wall,

@@ -1,13 +1,12 @@
-// Rule 6 of NOTES.md, for panels whose dots are wrong together.
+// Rule 6 of NOTES.md, for panels whose dots are wrong together. Mistyped dots are in
+// mistyped_dot.tests.
 import vectors { Vec2, vec2 }
-import ./checks { all_but, all_panels, is_set_aside, named, severity, verdict_from }
+import ./checks { all_but, all_panels, named, offset_error, severity, verdict_from }
 import ./dots { Dot, PanelDots }
-import ./fit { Typo }
 import ./lens { Bend, Correction }
 import ./photos {
-  Hang, Roll, Slant, View, all_nine, corners, corners_and_middle, from_the_side, hung_true,
-  keep_dots, keep_dots_of_all, mistype, photo_size, photograph, read_by_eye, shifted, some_dots,
-  through_lens, usual_photo,
+  Hang, Roll, Slant, View, all_nine, corners, from_the_side, hung_true, keep_dots, keep_dots_of_all,
+  photo_size, photograph, read_by_eye, through_lens,
 }
 import ./samples { sample_wall }
 import ./search { fit_panels }
@@ -88,6 +87,16 @@ test "the same goes when only the corner dots are entered, for it or for the oth
   }
 
   expect_only_blamed([wrong], wall, seen)
+}
+
+test "a panel whose dots are nonsense doesn't spoil the others" (seed: u32) {
+  wall = sample_wall(3, 3)
+  var seen = photograph(wall, hung_true(wall), from_the_side), rng = random.new(seed)
+  garbled = rng.below(9)
+  seen[garbled] = seen[garbled].map(dot => Dot { ..dot, at: vec2(rng.float(), rng.float()) * 4e3 })
+  for panel, fit in fit_panels(wall, seen).panels {
+    expect if panel == garbled { fit.worst_miss > 100.0 } else { offset_error(fit, Hang {}) < 0.25 }
+  }
 }
 
 type Count = Int where 2 <= it <= 4
@@ -226,19 +235,6 @@ test "two panels that each make sense alone, but not together, are both named" {
   expect named(wall, fit_panels(wall, seen).panels) == [0, 1]
 }
 
-test "a panel with one mistyped dot is still a witness, if it has a dot to spare" {
-  wall = sample_wall(1, 3)
-  var seen = photograph(wall, hung_true(wall), from_the_side)
-  seen[1][4].at.x += 50.0
-  expect fit_panels(wall, seen)
-    == verdict_from(wall, seen, [0, 1, 2], typo: Typo { panel: 1, index: 4 })
-  keep_dots(edit seen[1], corners_and_middle)
-  expect fit_panels(wall, seen)
-    == verdict_from(wall, seen, [0, 1, 2], typo: Typo { panel: 1, index: 2 })
-  keep_dots(edit seen[1], "1357")
-  expect fit_panels(wall, seen) == verdict_from(wall, seen, [0, 2])
-}
-
 test "a panel within the tolerance is still a witness" {
   wall = sample_wall(2, 2)
   var seen = photograph(wall, hung_true(wall), from_the_side)
@@ -280,32 +276,4 @@ test "with reading noise, the bend is exactly as if the wrong panel weren't ther
 
   expect fits[0].bend == fits[1].bend and fits[0].panels[..3] == fits[1].panels[..3]
   expect named(wall, fits[1].panels) == [3]
-}
-
-type ShortRow = Int where 3 <= it <= 5
-
-test "one mistyped dot gets no other panel set aside, and a panel that's set aside has no say" (
-  columns: ShortRow,
-  is_measured: Bool,
-  seed: u32,
-) {
-  set_time_limit(120s)
-  wall = sample_wall(1, columns)
-  correction: Correction = if is_measured { :measured(photo_size) } else { :uncorrected }
-  var rng = random.new(seed)
-  sound = some_dots(read_by_eye(usual_photo(wall, shifted(wall, edit rng), edit rng)), 5, edit rng)
-  wrong = if rng.below(2) == 0 { 0 } else { columns - 1 }
-  for (count, index) in [(5, 0), (5, 1), (5, 2), (5, 3), (5, 4), (4, rng.below(4))] {
-    var seen = copy sound
-    seen[wrong] = copy sound[wrong][..count]
-    mistype(edit seen[wrong][index], edit rng)
-    fitted = fit_panels(wall, seen, correction: correction)
-    without = verdict_from(wall, seen, all_but([wrong], wall), correction)
-    for panel in all_but([wrong], wall) {
-      expect not is_set_aside(wall, fitted.panels[panel])
-      if is_set_aside(wall, fitted.panels[wrong]) {
-        expect fitted.bend == without.bend and fitted.panels[panel] == without.panels[panel]
-      }
-    }
-  }
 }

@@ -1,12 +1,12 @@
-import math { tau }
+// Sound walls are measured truly, through a bent lens too (rules 7 and 8 of NOTES.md).
 import random
 import ./checks { error_in, expect_fit, faults_in, is_set_aside, offset_error }
 import ./dots { Dot }
-import ./faults
 import ./lens { Bend }
 import ./photos {
-  Hang, Roll, Slant, View, all_nine, corners, framed, from_the_side, hung_true, keep_dots_of_all,
-  mirrored, photo_pixel, photo_size, photograph, read_by_eye, shifted, through_lens,
+  Hang, Roll, Slant, View, all_nine, any_photo, corners, framed, from_the_side, hung_true,
+  keep_dots_of_all, mirrored, photo_pixel, photo_size, photograph, read_by_eye, shifted,
+  through_lens,
 }
 import ./samples { sample_wall }
 import ./search { fit_panels }
@@ -93,62 +93,6 @@ test "the smallest walls can be fitted" {
   }
 }
 
-test "a mistyped dot is picked out, and spoils no panel's offset" (which: u8, dot: DotNumber) {
-  wall = sample_wall(2, 2)
-  var seen = photograph(wall, hung_true(wall), from_the_side)
-  mistyped = Int(which) % 4
-  slip = each(-20.0, 300.0, 27_000.0)
-  seen[mistyped][dot - 1].at.x += slip
-  fits = fit_panels(wall, seen).panels
-  expect fits[mistyped].worst_dot == dot and (fits[mistyped].worst_miss - slip.abs()).abs() < 0.1
-  for panel, fit in fits {
-    expect offset_error(fit, Hang {}) < 0.1
-    expect panel == mistyped or fit.worst_miss < 0.1
-  }
-}
-
-test "a mistyped corner dot is picked out on a wall of one panel" {
-  wall = sample_wall(1, 1)
-  var seen =
-    read_by_eye(photograph(wall, hung_true(wall), View { side: each(-40.0, 40.0), above: 20.0 }))
-  dot = each(1, 3, 7, 9)
-  seen[0][dot - 1].at.x += each(-100.0, -18.0, 18.0, 100.0)
-  expect fit_panels(wall, seen).panels[0].worst_dot == dot
-}
-
-test "of nine dots, any one that's mistyped is picked out, on any wall and from any side" (
-  side: Slant,
-  above: Slant,
-  roll: Roll,
-  seed: u32,
-) {
-  var rng = random.new(seed)
-  view = View { side: F64(side), above: F64(above), roll: F64(roll) }
-  for (rows, columns) in [(1, 1), (1, 2), (2, 1), (2, 2)] {
-    wall = sample_wall(rows, columns)
-    for dot in 1..=9 {
-      var seen = read_by_eye(photograph(wall, hung_true(wall), view))
-      mistyped = rng.below(seen.size)
-
-      // From 10 to 10,000 pixels, in any direction.
-      slip = (10.0).pow(1.0 + 3.0 * rng.float())
-      seen[mistyped][dot - 1].at += space.direction(rng.float() * tau) * slip
-      fit = fit_panels(wall, seen).panels[mistyped]
-      expect fit.worst_dot == dot and (fit.worst_miss - slip).abs() < faults.default_tolerance
-    }
-  }
-}
-
-test "a panel whose dots are nonsense doesn't spoil the others" (seed: u32) {
-  wall = sample_wall(3, 3)
-  var seen = photograph(wall, hung_true(wall), from_the_side), rng = random.new(seed)
-  garbled = rng.below(9)
-  seen[garbled] = seen[garbled].map(dot => Dot { ..dot, at: vec2(rng.float(), rng.float()) * 4e3 })
-  for panel, fit in fit_panels(wall, seen).panels {
-    expect if panel == garbled { fit.worst_miss > 100.0 } else { offset_error(fit, Hang {}) < 0.25 }
-  }
-}
-
 // A photo pixel is about 1.45 panel pixels here, so rounding puts a dot out by 0.6 of those on
 // average (root mean square). Errors at the seams grow in proportion to that.
 test "dots read to the nearest pixel leave the seams about as far out as the dots are" {
@@ -201,21 +145,6 @@ test "a single row or column of shifted panels is measured almost as well, and n
   expect errors.all(error => error < worst_limit)
 }
 
-test "in a noisy single row, a mistyped dot is named and the seams stay as good" {
-  wall = sample_wall(1, 4)
-  (mistyped, dot) = (each(0..4), each(0..9))
-  var seen = read_by_eye(photograph(wall, hung_true(wall), from_the_side))
-  seen[mistyped][dot].at.y += each(-8.0, 900.0)
-  fits = fit_panels(wall, seen).panels
-  expect fits[mistyped].worst_dot == dot + 1
-  for panel, fit in fits {
-    expect faults_in(wall, fit) == if panel == mistyped { [:stray_dot] } else { [] }
-    if panel == 0 { continue }
-    step = error_in(fit, Hang {}) - error_in(fits[panel - 1], Hang {})
-    expect step.length() / photo_pixel(wall) < 2.5
-  }
-}
-
 test "dots that are all at one point have no fit" {
   heap: PanelDots = List.filled_by(9, index => Dot { number: index + 1, at: vec2(5.0, 5.0) })
   expect fit_panels(sample_wall(1, 2), [heap, heap]) fails NoFit {}
@@ -236,19 +165,6 @@ fn slightly_crooked(wall: Wall, edit rng: random.Rng) -> List<Hang> {
     x: rng.float() * 16.0 - 8.0,
     y: rng.float() * 16.0 - 8.0,
   })
-}
-
-// A perfect lens's photo from anywhere, turned and perhaps mirrored, with the wall anywhere in it.
-fn any_photo(wall: Wall, hangs: [Hang], zoom: F64, edit rng: random.Rng) -> List<PanelDots> {
-  view = View {
-    side: rng.float() * 100.0 - 50.0,
-    above: rng.float() * 100.0 - 50.0,
-    roll: rng.float() * 360.0,
-  }
-
-  mirror = vec2(1.0, if rng.below(2) == 0 { 1.0 } else { -1.0 })
-  seen = mirrored(photograph(wall, hangs, view), mirror)
-  framed(seen, zoom, vec2(rng.float() * 2.0 - 1.0, rng.float() * 2.0 - 1.0))
 }
 
 fn expect_same_fits(fits: [PanelFit], perfect: [PanelFit]) {
@@ -336,28 +252,6 @@ test "with dots read to the nearest pixel, a measured bend leaves each panel wit
   expect (F64(fitted.bend) - bend).abs() < 0.2
   for fit in fitted.panels {
     expect faults_in(wall, fit) == [] and offset_error(fit, Hang {}) < 2.0
-  }
-}
-
-test "while the bend is measured, any one mistyped dot of nine is still picked out" (
-  bend: Bend,
-  dot: DotNumber,
-  seed: u32,
-) {
-  var rng = random.new(seed)
-  for (rows, columns) in [(1, 1), (1, 2), (2, 2)] {
-    wall = sample_wall(rows, columns)
-    var seen = read_by_eye(through_lens(any_photo(wall, hung_true(wall), 0.9, edit rng), F64(bend)))
-    mistyped = rng.below(seen.size)
-
-    // From 10 to 1,000 pixels, in any direction.
-    slip = (10.0).pow(1.0 + 2.0 * rng.float())
-    seen[mistyped][dot - 1].at += space.direction(rng.float() * tau) * slip
-    fits = fit_panels(wall, seen, correction: :measured(photo_size)).panels
-    expect fits[mistyped].worst_dot == dot
-    for panel, fit in fits {
-      expect faults_in(wall, fit) == if panel == mistyped { [:stray_dot] } else { [] }
-    }
   }
 }
 

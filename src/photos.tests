@@ -135,6 +135,19 @@ pub fn usual_photo(wall: Wall, hangs: [Hang], edit rng: random.Rng) -> List<Pane
   framed(photograph(wall, hangs, view), 0.7 + 0.25 * rng.float(), Vec2.zero())
 }
 
+// A perfect lens's photo from anywhere, turned and perhaps mirrored, with the wall anywhere in it.
+pub fn any_photo(wall: Wall, hangs: [Hang], zoom: F64, edit rng: random.Rng) -> List<PanelDots> {
+  view = View {
+    side: rng.float() * 100.0 - 50.0,
+    above: rng.float() * 100.0 - 50.0,
+    roll: rng.float() * 360.0,
+  }
+
+  mirror = vec2(1.0, if rng.below(2) == 0 { 1.0 } else { -1.0 })
+  seen = mirrored(photograph(wall, hangs, view), mirror)
+  framed(seen, zoom, vec2(rng.float() * 2.0 - 1.0, rng.float() * 2.0 - 1.0))
+}
+
 // Dots are listed by their numbers, in one word.
 pub const all_nine = "123456789"
 pub const corners = "1379"

@@ -14,6 +14,17 @@ pub fn sample_wall(rows: PanelCount, columns: PanelCount) -> Wall {
   }
 }
 
+// Walls on which the camera could bend to suit one mistake.
+const small_shapes = [(1, 2), (2, 1), (1, 3), (1, 4), (2, 2), (1, 6), (1, 12)]
+pub type SmallShape = Int where 0 <= it < small_shapes.size
+
+pub fn small_wall(shape: SmallShape) -> Wall {
+  sample_wall(small_shapes[shape].0, small_shapes[shape].1)
+}
+
+// How many dots a panel has, if it has one to spare.
+pub type DotCount = Int where 5 <= it <= 9
+
 // The file for `sample_wall(2, 2)`.
 pub const sample_wall_json = """
   \{
