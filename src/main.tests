@@ -1,13 +1,14 @@
 // These tests run the real main on a simulated machine.
-import json
 import vectors { vec2 }
 import server/scenarios { CommandResult, read_file, run_command, write_file }
-import ./wall { Bezels, Frame, PanelCount, Resolution }
+import ./checks { all_but, named }
+import ./dots { Dot, PanelDots }
 import ./photos {
-  Hang, View, all_nine, corners, corners_and_middle, framed, keep_dots, photograph, read_by_eye,
-  through_lens,
+  Hang, View, all_nine, corners, corners_and_middle, framed, hung_true, keep_dots, photograph,
+  read_by_eye, shifted, square_on, through_lens,
 }
 import ./samples { sample_wall, sample_wall_json }
+import ./wall { Bezels, Frame, PanelCount, Resolution }
 
 fn with_tool(scene: fn()) {
   scenarios.run(main, autostart: false, files: [("wall.json", sample_wall_json)], scene)
@@ -81,8 +82,9 @@ test "a scale that can't work is refused, and the last crops are kept" with scen
 }
 
 test "crops that can't be saved are a failure, even if the fit is good" with scenarios {
+  wall = sample_wall(2, 2)
   with_tool(() => {
-    result = crop_from(photo_of(hung_true), "-o missing/crops.csv")
+    result = crop_from(wall, photo_of(wall, hung_true(wall)), "-o missing/crops.csv")
     expect result.exit_code == 2 and result.stdout == ""
     expect result.stderr.ends_with("no such file or folder\n")
   })
@@ -109,30 +111,61 @@ test "pattern writes a blank form, but never over one that's been filled in" wit
   })
 }
 
-const hung_true = [Hang {}; 4]
-
-fn photo_of(hangs: [Hang], columns: Int = 2) -> List<dots.PanelDots> {
-  photograph(sample_wall(hangs.size / columns, columns), hangs, View {
-    side: -20.0,
-    above: 8.0,
-    roll: 3.0,
-  })
+fn photo_of(wall: Wall, hangs: [Hang]) -> List<PanelDots> {
+  photograph(wall, hangs, View { side: -20.0, above: 8.0, roll: 3.0 })
 }
 
-fn write_dots(seen: [dots.PanelDots], columns: Int) {
+// A 6000x4000 photo.
+fn bent_photo_of(wall: Wall, hangs: [Hang], bend: F64) -> List<PanelDots> {
+  through_lens(framed(photo_of(wall, hangs), 0.9, vec2(0.5, -0.5)), bend)
+}
+
+// The files and the names are spelled out here, so that the program's own code has no say in them.
+fn name_of(wall: Wall, panel: Int) -> Text {
+  "r{panel / wall.columns + 1}c{panel % wall.columns + 1}"
+}
+
+fn write_inputs(wall: Wall, seen: [PanelDots]) {
+  Wall { source, rows, columns, panel: size, picture_width_mm, bezel_mm: bezel } = wall
+  write_file(
+    "wall.json",
+    """
+      \{
+        "source": \{"width": {source.width}, "height": {source.height}},
+        "rows": {rows},
+        "columns": {columns},
+        "panel": \{"width": {size.width}, "height": {size.height}},
+        "picture_width_mm": {picture_width_mm},
+        "bezel_mm":
+          \{"left": {bezel.left}, "right": {bezel.right}, "top": {bezel.top}, "bottom": {bezel.bottom}}
+      }
+      """,
+  )
+
   var form = "panel,dot,x,y\n"
   for panel, panel_dots in seen {
     for dot in panel_dots {
-      form.add("r{panel / columns + 1}c{panel % columns + 1},{dot.number},{dot.at.x},{dot.at.y}\n")
+      form.add("{name_of(wall, panel)},{dot.number},{dot.at.x},{dot.at.y}\n")
     }
   }
 
   write_file("dots.csv", form)
 }
 
-fn crop_from(seen: [dots.PanelDots], options: Str = "", columns: Int = 2) -> CommandResult {
-  write_dots(seen, columns)
+// Crops at a scale of 1.
+fn crop_from(wall: Wall, seen: [PanelDots], options: Str = "") -> CommandResult {
+  write_inputs(wall, seen)
   run_command("crop wall.json dots.csv --scale 1 {options}")
+}
+
+// What's printed at a scale of 1, for crops with these left and top edges.
+fn crops_at(wall: Wall, xs: [Int], ys: [Int]) -> Text {
+  var csv = "panel,x,y,width,height\n"
+  for panel, x in xs {
+    csv.add("{name_of(wall, panel)},{x},{ys[panel]},{wall.panel.width},{wall.panel.height}\n")
+  }
+
+  csv
 }
 
 const put_in_line = "; its rectangle is put in line with its row and column"
@@ -142,16 +175,18 @@ fn poor_lines(result: CommandResult) -> List<Text> {
 }
 
 test "a photo of a wall that hangs true gives the even grid" with scenarios {
+  wall = sample_wall(2, 2)
   with_tool(() => {
-    result = crop_from(photo_of(hung_true))
+    result = crop_from(wall, photo_of(wall, hung_true(wall)))
     expect result.exit_code == 0 and result.stdout == even_crops
   })
 }
 
 test "a crooked panel is measured, and its crop follows it" with scenarios {
+  wall = sample_wall(2, 2)
   with_tool(() => {
     crooked = Hang { tilt: 0.25, scale: 1.001, x: -3.2, y: 4.6 }
-    expect crop_from(photo_of([Hang {}, crooked, Hang {}, Hang {}])) == CommandResult {
+    expect crop_from(wall, photo_of(wall, [Hang {}, crooked, Hang {}, Hang {}])) == CommandResult {
       stdout: even_crops.replace("r1c2,3845,1072", "r1c2,3842,1077"),
       stderr: """
         panel  tilt (deg)  right (px)  down (px)   scale  miss (photo px)
@@ -169,26 +204,13 @@ type Count = Int where 2 <= it <= 3
 type Drift = Int where -9 <= it <= 9
 
 // The sample wall's crops at a scale of 1, if its panels are moved by these whole pixels.
-fn centred_crops(moves: [(Int, Int)], columns: Int) -> Text {
-  xs = List.filled_by(moves.size, panel => 1930 * (panel % columns) + moves[panel].0)
-  ys = List.filled_by(moves.size, panel => 1095 * (panel / columns) + moves[panel].1)
+fn centred_crops(wall: Wall, moves: [(Int, Int)]) -> Text {
+  xs = List.filled_by(moves.size, panel => 1930 * (panel % wall.columns) + moves[panel].0)
+  ys = List.filled_by(moves.size, panel => 1095 * (panel / wall.columns) + moves[panel].1)
   (across, downward) = (xs.sorted(), ys.sorted())
   left = (7680 - 1920 - across[0] - across[xs.size - 1]) / 2
   top = (4320 - 1080 - downward[0] - downward[ys.size - 1]) / 2
-  var csv = "panel,x,y,width,height\n"
-  for panel in 0..moves.size {
-    name = "r{panel / columns + 1}c{panel % columns + 1}"
-    csv.add("{name},{left + xs[panel]},{top + ys[panel]},1920,1080\n")
-  }
-
-  csv
-}
-
-fn resize_wall(rows: Int, columns: Int) {
-  resized = sample_wall_json
-    .replace(`"rows": 2`, "\"rows\": {rows}")
-    .replace(`"columns": 2`, "\"columns\": {columns}")
-  write_file("wall.json", resized)
+  crops_at(wall, xs.map(x => left + x), ys.map(y => top + y))
 }
 
 // The proofs stop at the layout. This follows one panel from the files to the printed rectangles,
@@ -200,6 +222,7 @@ test "what's printed for any wall is the centred grid, with a shifted panel's cr
   right: Drift,
   down: Drift,
 ) with scenarios {
+  wall = sample_wall(rows, columns)
   shifted = Int(which) % (rows * columns)
   hangs = List.filled_by(rows * columns, panel => {
     if panel == shifted { Hang { x: F64(right) + 0.4, y: F64(down) - 0.4 } } else { Hang {} }
@@ -208,9 +231,8 @@ test "what's printed for any wall is the centred grid, with a shifted panel's cr
   var moves = List.filled(hangs.size, (0, 0))
   moves[shifted] = (right, down)
   with_tool(() => {
-    resize_wall(rows, columns)
-    result = crop_from(photo_of(hangs, columns), columns: columns)
-    expect result.exit_code == 0 and result.stdout == centred_crops(moves, columns)
+    result = crop_from(wall, photo_of(wall, hangs))
+    expect result.exit_code == 0 and result.stdout == centred_crops(wall, moves)
   })
 }
 
@@ -226,6 +248,7 @@ test "whatever is wrong with a panel, and wherever it seems to be, it's put in l
   trouble: Trouble,
   distance: Distance,
 ) with scenarios {
+  wall = sample_wall(rows, columns)
   wrong = Int(which) % (rows * columns)
   var moves: List<(Int, Int)> = drifts[..rows * columns].map(((x, y)) => (Int(x), Int(y)))
   var hangs = moves.map(((x, y)) => Hang { x: F64(x), y: F64(y) })
@@ -238,7 +261,7 @@ test "whatever is wrong with a panel, and wherever it seems to be, it's put in l
     :two_stray_dots | :stray_dot_of_four => Hang { x: near, y: near }
   }
 
-  var seen = photo_of(hangs, columns)
+  var seen = photo_of(wall, hangs)
   if trouble == :two_stray_dots {
     for dot in [0, 5] { seen[wrong][dot].at.x += far }
   } else if trouble == :stray_dot_of_four {
@@ -247,78 +270,87 @@ test "whatever is wrong with a panel, and wherever it seems to be, it's put in l
   }
 
   // It has one or two others in its column and in its row, so the low median is the least.
-  others = List.filled_by(moves.size, panel => panel).filter(panel => panel != wrong)
+  others = all_but([wrong], wall)
   in_column =
     others.filter(panel => panel % columns == wrong % columns).map(panel => moves[panel].0)
   in_row = others.filter(panel => panel / columns == wrong / columns).map(panel => moves[panel].1)
   moves[wrong] = (in_column.sorted()[0], in_row.sorted()[0])
 
   with_tool(() => {
-    resize_wall(rows, columns)
-    result = crop_from(seen, columns: columns)
-    expect result.exit_code == 1 and result.stdout == centred_crops(moves, columns)
+    result = crop_from(wall, seen)
+    expect result.exit_code == 1 and result.stdout == centred_crops(wall, moves)
     [line] = poor_lines(result) else panic("just one panel should be named")
-    expect line.starts_with("poor fit: r{wrong / columns + 1}c{wrong % columns + 1}: ")
+    expect line.starts_with("poor fit: {name_of(wall, wrong)}: ")
     expect line.ends_with(put_in_line)
   })
 }
 
 test "a panel that's been put absurdly far away is named, and the crops are still right"
     with scenarios {
+  wall = sample_wall(2, 2)
   with_tool(() => {
-    var seen = photo_of(hung_true)
+    var seen = photo_of(wall, hung_true(wall))
     for index in 0..9 { seen[3][index].at.x += 9e8 }
-    result = crop_from(seen)
+    result = crop_from(wall, seen)
     expect result.exit_code == 1 and result.stdout == even_crops
     expect poor_lines(result).map(line => Text(line.first_bytes(15))) == ["poor fit: r2c2:"]
   })
 }
 
 test "a mistyped dot is named, and the crops are still right" with scenarios {
+  wall = sample_wall(2, 2)
   with_tool(() => {
-    var seen = photo_of(hung_true)
+    var seen = photo_of(wall, hung_true(wall))
     seen[2][5].at.y += 90.0
-    result = crop_from(seen)
+    result = crop_from(wall, seen)
     expect result.exit_code == 1 and result.stdout == even_crops
     expect poor_lines(result) == ["poor fit: r2c1: dot 6 is 90.0 photo px from its fitted place"]
-    expect crop_from(seen, "--tolerance 91").exit_code == 0
+    expect crop_from(wall, seen, "--tolerance 91").exit_code == 0
   })
 }
 
 test "a panel with several dots out has a say in the others' fit only if it isn't named"
     with scenarios {
+  wall = sample_wall(2, 2)
   with_tool(() => {
-    var seen = photo_of(hung_true)
+    var seen = photo_of(wall, hung_true(wall))
     for dot in [0, 4, 7] { seen[3][dot].at.y += 6.0 }
     untouched = "r1c2         0.00        0.00       0.00  1.0000              0.0"
-    strict = crop_from(seen)
+    strict = crop_from(wall, seen)
     expect strict.exit_code == 1 and strict.stderr.contains(untouched)
-    lenient = crop_from(seen, "--tolerance 10")
+    lenient = crop_from(wall, seen, "--tolerance 10")
     expect lenient.exit_code == 0 and not lenient.stderr.contains(untouched)
   })
 }
 
 test "panels that are upside down, zoomed or cabled in each other's place are named"
     with scenarios {
+  wall = sample_wall(2, 2)
   with_tool(() => {
-    wrong = crop_from(photo_of([Hang { tilt: 179.0 }, Hang {}, Hang {}, Hang { scale: 1.05 }]))
+    wrong = crop_from(wall, photo_of(wall, [
+      Hang { tilt: 179.0 },
+      Hang {},
+      Hang {},
+      Hang { scale: 1.05 },
+    ]))
     expect wrong.exit_code == 1
     expect poor_lines(wrong) == [
       "poor fit: r1c1: it's tilted by 179.00 degrees{put_in_line}",
       "poor fit: r2c2: it's 105.0% of the usual size{put_in_line}",
     ]
 
-    var swapped = photo_of(hung_true)
+    var swapped = photo_of(wall, hung_true(wall))
     swapped.swap(0, 1)
-    expect poor_lines(crop_from(swapped)) == ["r1c1", "r1c2"].map(
+    expect poor_lines(crop_from(wall, swapped)) == ["r1c1", "r1c2"].map(
       name => "poor fit: {name}: it's far from its place in the grid{put_in_line}"
     )
   })
 }
 
 test "panels that seem to overlap get no crops" with scenarios {
+  wall = sample_wall(2, 2)
   with_tool(() => {
-    result = crop_from(photo_of([Hang {}, Hang { x: -12.0 }, Hang {}, Hang {}]))
+    result = crop_from(wall, photo_of(wall, [Hang {}, Hang { x: -12.0 }, Hang {}, Hang {}]))
     expect result.exit_code == 2 and result.stdout == ""
     expect result.stderr.contains("bezelmap: r1c1 and r1c2 would show the same pixels")
   })
@@ -336,13 +368,9 @@ test "a dots file that's unfinished or meaningless is refused" with scenarios {
   })
 }
 
-// A 6000x4000 photo of the sample wall.
-fn bent_photo_of(hangs: [Hang], bend: F64, columns: Int = 2) -> List<dots.PanelDots> {
-  through_lens(framed(photo_of(hangs, columns), 0.9, vec2(0.5, -0.5)), bend)
-}
-
 test "the bend is reported after the table, and the fit and the crops are corrected"
     with scenarios {
+  wall = sample_wall(2, 2)
   (bend, options, line) = each(
     (-2.0, "", "-2.00% (measured)"),
     (-0.004, "", "0.00% (measured)"),
@@ -354,18 +382,20 @@ test "the bend is reported after the table, and the fit and the crops are correc
   )
   hangs = [Hang {}, Hang { tilt: 0.25, scale: 1.001, x: -3.2, y: 4.6 }, Hang {}, Hang {}]
   with_tool(() => {
-    perfect = crop_from(photo_of(hangs))
-    expect crop_from(bent_photo_of(hangs, bend), "--photo 6000x4000 {options}") == CommandResult {
-      stdout: perfect.stdout,
-      stderr: perfect.stderr.replace(summary, "lens bend {line}\n{summary}"),
-    }
+    perfect = crop_from(wall, photo_of(wall, hangs))
+    expect crop_from(wall, bent_photo_of(wall, hangs, bend), "--photo 6000x4000 {options}")
+      == CommandResult {
+        stdout: perfect.stdout,
+        stderr: perfect.stderr.replace(summary, "lens bend {line}\n{summary}"),
+      }
   })
 }
 
 test "a bend that's given isn't measured, and one of 0 only adds its line" with scenarios {
+  wall = sample_wall(2, 2)
   with_tool(() => {
-    seen = read_by_eye(bent_photo_of(hung_true, each(0.5, -6.0)))
-    (plain, given) = (crop_from(seen), crop_from(seen, "--photo 6000x4000 --bend 0"))
+    seen = read_by_eye(bent_photo_of(wall, hung_true(wall), each(0.5, -6.0)))
+    (plain, given) = (crop_from(wall, seen), crop_from(wall, seen, "--photo 6000x4000 --bend 0"))
     line = "lens bend 0.00% (given)\n"
     expect given.stderr.contains(line)
     expect CommandResult { ..given, stderr: given.stderr.replace(line, "") } == plain
@@ -374,11 +404,12 @@ test "a bend that's given isn't measured, and one of 0 only adds its line" with 
 
 test "a measured bend that's out of range is refused, after any poor panel is named"
     with scenarios {
+  wall = sample_wall(2, 2)
   (bend, text) = each((-12.0, "-12.00%"), (-10.006, "-10.01%"), (10.006, "10.01%"))
   with_tool(() => {
     write_file("crops.csv", "the last crops")
-    seen = bent_photo_of([Hang {}, Hang {}, Hang { tilt: 3.0 }, Hang {}], bend)
-    result = crop_from(seen, "--photo 6000x4000 -o crops.csv")
+    seen = bent_photo_of(wall, [Hang {}, Hang {}, Hang { tilt: 3.0 }, Hang {}], bend)
+    result = crop_from(wall, seen, "--photo 6000x4000 -o crops.csv")
     expect result.exit_code == 2
       and result.stdout == ""
       and read_file("crops.csv") == "the last crops"
@@ -388,87 +419,89 @@ test "a measured bend that's out of range is refused, after any poor panel is na
 }
 
 test "measuring a bend takes nine dots in all, and giving one doesn't" with scenarios {
+  wall = sample_wall(1, 2)
   with_tool(() => {
-    resize_wall(1, 2)
-    var seen = bent_photo_of([Hang {}, Hang {}], -4.5)
+    var seen = bent_photo_of(wall, [Hang {}, Hang {}], -4.5)
     keep_dots(edit seen[0], corners)
     keep_dots(edit seen[1], corners_and_middle)
-    nine = crop_from(seen, "--photo 6000x4000")
+    nine = crop_from(wall, seen, "--photo 6000x4000")
     expect nine.exit_code == 0 and nine.stderr.contains("lens bend -4.50% (measured)")
     keep_dots(edit seen[1], corners)
-    expect crop_from(seen, "--photo 6000x4000") == refused(
+    expect crop_from(wall, seen, "--photo 6000x4000") == refused(
       "dots.csv: measuring the lens's bend takes at least 9 dots, but there are 8: "
         + "enter more, or give a known bend with --bend"
     )
-    expect crop_from(seen, "--photo 6000x4000 --bend -4.5").stdout == nine.stdout
+    expect crop_from(wall, seen, "--photo 6000x4000 --bend -4.5").stdout == nine.stdout
   })
 }
 
 test "no bend is made up from four dots, when a wall's other panel doesn't fit" with scenarios {
+  wall = sample_wall(1, 2)
   with_tool(() => {
-    resize_wall(1, 2)
-    var seen = bent_photo_of([Hang {}, Hang {}], -4.5)
+    var seen = bent_photo_of(wall, [Hang {}, Hang {}], -4.5)
     right = seen[1]
-    seen[1] = right.map(dot => dots.Dot { ..dot, at: right[dot.number % 9].at })
+    seen[1] = right.map(dot => Dot { ..dot, at: right[dot.number % 9].at })
     keep_dots(edit seen[0], corners_and_middle)
-    five = crop_from(seen, "--photo 6000x4000")
+    five = crop_from(wall, seen, "--photo 6000x4000")
     expect five.exit_code == 1 and five.stderr.contains("lens bend -4.50% (measured)")
     keep_dots(edit seen[0], corners)
-    four = crop_from(seen, "--photo 6000x4000")
+    four = crop_from(wall, seen, "--photo 6000x4000")
     expect four.exit_code == 2 and four.stdout == "" and not four.stderr.contains("(measured)")
     expect poor_lines(four) is [line] and line.starts_with("poor fit: r1c2: ")
     expect four.stderr.ends_with("give a known bend with --bend\n")
-    expect crop_from(seen, "--photo 6000x4000 --bend -4.5").stdout == five.stdout
+    expect crop_from(wall, seen, "--photo 6000x4000 --bend -4.5").stdout == five.stdout
   })
 }
 
 test "if either of two panels may be the wrong one, and that changes the bend, it's refused"
     with scenarios {
+  wall = sample_wall(1, 2)
   with_tool(() => {
-    resize_wall(1, 2)
     hangs = [Hang {}, Hang { stretch: vec2(0.95, 1.0) }]
-    seen = [bent_photo_of(hangs, -4.0)[0], bent_photo_of(hangs, -2.0)[1]]
-    result = crop_from(seen, "--photo 6000x4000")
+    seen = [bent_photo_of(wall, hangs, -4.0)[0], bent_photo_of(wall, hangs, -2.0)[1]]
+    result = crop_from(wall, seen, "--photo 6000x4000")
     expect result.exit_code == 2
       and result.stdout == ""
       and not result.stderr.contains("(measured)")
     expect poor_lines(result).size == 2
     expect result.stderr.ends_with("give a known bend with --bend\n")
-    given = crop_from(seen, "--photo 6000x4000 --bend -4")
+    given = crop_from(wall, seen, "--photo 6000x4000 --bend -4")
     expect given.exit_code == 1 and given.stdout == run_command("crop wall.json --scale 1").stdout
   })
 }
 
 test "a dot that's outside the photo is refused, even if the bend is given" with scenarios {
+  wall = sample_wall(2, 2)
   with_tool(() => {
-    var seen = bent_photo_of(hung_true, 0.0)
+    var seen = bent_photo_of(wall, hung_true(wall), 0.0)
     seen[1][2].at.y = 4000.5
-    expect crop_from(seen, "--photo 6000x4000 {each("", "--bend 0")}")
+    expect crop_from(wall, seen, "--photo 6000x4000 {each("", "--bend 0")}")
       == refused("dots.csv: line 13: dot 3 of r1c2 is outside the 6000x4000 photo")
   })
 }
 
 test "--photo and --bend are refused if they're out of place or have a bad value" with scenarios {
+  wall = sample_wall(2, 2)
   with_tool(() => {
     expect run_command("crop wall.json --photo 6000x4000")
       == refused("--photo needs a dots file (see --help)")
-    seen = bent_photo_of(hung_true, 0.0)
-    expect crop_from(seen, "--bend 0") == refused("--bend needs --photo (see --help)")
+    seen = bent_photo_of(wall, hung_true(wall), 0.0)
+    expect crop_from(wall, seen, "--bend 0") == refused("--bend needs --photo (see --help)")
     for size in [
       "6000", "6000x", "0x4000", "6000x1000001", "6000.5x4000", "6000x4000x1", "-1x4000",
     ] {
-      expect crop_from(seen, "--photo {size}")
+      expect crop_from(wall, seen, "--photo {size}")
         == refused("--photo must be WIDTHxHEIGHT, in whole pixels from 1 to 1,000,000 (see --help)")
     }
 
     for bend in ["10.01", "-10.01", "1.234", "2%", "nan"] {
-      result = crop_from(seen, "--photo 6000x4000 --bend {bend}")
+      result = crop_from(wall, seen, "--photo 6000x4000 --bend {bend}")
       expect result.exit_code == 2
         and result.stdout == ""
         and result.stderr.starts_with("bezelmap: --bend ")
     }
 
-    expect crop_from(seen, "--photo 1000000x1000000 --bend 0").stdout == even_crops
+    expect crop_from(wall, seen, "--photo 1000000x1000000 --bend 0").stdout == even_crops
   })
 }
 
@@ -521,20 +554,24 @@ test "a nudge that's wrong or has no room is refused, and the last crops are kep
 }
 
 test "a nudge doesn't save a wall that's refused without it" with scenarios {
+  wall = sample_wall(2, 2)
   with_tool(() => {
-    seen = photo_of([Hang {}, Hang { x: -12.0 }, Hang {}, Hang {}])
-    expect crop_from(seen).exit_code == 2
-    expect crop_from(seen, "--nudge r1c2:12,0") == crop_from(seen)
+    seen = photo_of(wall, [Hang {}, Hang { x: -12.0 }, Hang {}, Hang {}])
+    expect crop_from(wall, seen).exit_code == 2
+    expect crop_from(wall, seen, "--nudge r1c2:12,0") == crop_from(wall, seen)
   })
 }
 
 test "a poor fit is still named when a nudge has no room" with scenarios {
+  wall = sample_wall(2, 2)
   with_tool(() => {
-    seen = photo_of([Hang {}, Hang { tilt: 3.0 }, Hang {}, Hang {}])
+    seen = photo_of(wall, [Hang {}, Hang { tilt: 3.0 }, Hang {}, Hang {}])
     refusal = "bezelmap: r1c1 and r1c2 would show the same pixels once nudged: "
       + "nudge less, or move them both\n"
-    expect crop_from(seen, "--nudge r1c2:-11,0")
-      == CommandResult { exit_code: 2, stderr: crop_from(seen).stderr.replace(summary, refusal) }
+    expect crop_from(wall, seen, "--nudge r1c2:-11,0") == CommandResult {
+      exit_code: 2,
+      stderr: crop_from(wall, seen).stderr.replace(summary, refusal),
+    }
   })
 }
 
@@ -546,6 +583,7 @@ test "a run with nudges is the run without them, with each crop moved by its own
   photo: Photo,
   fills_source: Bool,
 ) with scenarios {
+  wall = sample_wall(2, 3)
   var hangs = [Hang {}; 6]
   hangs[1] = Hang { x: 1.2, y: -2.3 }
   if photo == :set_aside { hangs[4] = Hang { tilt: 3.0, x: 40.0 } }
@@ -556,8 +594,7 @@ test "a run with nudges is the run without them, with each crop moved by its own
   }
 
   with_tool(() => {
-    resize_wall(2, 3)
-    write_dots(bent_photo_of(hangs, if photo == :bent { -4.0 } else { 0.0 }, 3), 3)
+    write_inputs(wall, bent_photo_of(wall, hangs, if photo == :bent { -4.0 } else { 0.0 }))
     plain = run_command(command)
     expect plain.exit_code == if photo == :set_aside { 1 } else { 0 }
 
@@ -589,76 +626,56 @@ test "a run with nudges is the run without them, with each crop moved by its own
   })
 }
 
-// The rest are walls of 800 by 400 panels with 10-pixel seams, seen square on and at full size.
-
-fn square_on(hangs: [Hang], columns: Int) -> List<dots.PanelDots> {
-  List.filled_by(hangs.size, panel => List.filled_by(9, index => {
-    hang = hangs[panel]
-    centre = vec2(600.0 + F64(810 * (panel % columns)), 300.0 + F64(410 * (panel / columns)))
-    on_panel = vec2(F64(300 * (index % 3 - 1)), F64(150 * (index / 3 - 1))) * hang.scale
-    axis = vec2(hang.tilt.to_radians().cos(), hang.tilt.to_radians().sin())
-    dots.Dot { number: index + 1, at: centre + vec2(hang.x, hang.y) + on_panel.rotate(axis) }
-  }))
-}
-
-fn crop_small_panels(
-  seen: [dots.PanelDots],
-  columns: PanelCount,
-  source: Frame,
-  options: Str = "--scale 1",
-) -> CommandResult {
-  write_file("wall.json", json.encode(Wall {
+// A wall of 800 by 400 panels with 10-pixel seams, whose sums are easy to do by hand.
+fn plain_wall(rows: PanelCount, columns: PanelCount, source: Frame) -> Wall {
+  Wall {
     source,
-    rows: seen.size / columns,
+    rows,
     columns,
     panel: Resolution { width: 800, height: 400 },
     picture_width_mm: 800,
     bezel_mm: Bezels { left: 5, right: 5, top: 5, bottom: 5 },
-  }))
-
-  write_dots(seen, columns)
-  run_command("crop wall.json dots.csv {options}")
-}
-
-fn expect_crops(result: CommandResult, xs: [Int], ys: [Int], columns: Int) {
-  var csv = "panel,x,y,width,height\n"
-  for panel, x in xs {
-    csv.add("r{panel / columns + 1}c{panel % columns + 1},{x},{ys[panel]},800,400\n")
   }
-
-  expect result.exit_code == 1 and result.stdout == csv
 }
+
+const plain_2_by_2 = plain_wall(2, 2, Frame { width: 1700, height: 900 })
+const plain_3_by_3 = plain_wall(3, 3, Frame { width: 2500, height: 1300 })
+const plain_1_by_5 = plain_wall(1, 5, Frame { width: 4100, height: 500 })
 
 test "of two middle offsets, a panel that's set aside gets the smaller, signs included"
     with scenarios {
+  wall = plain_3_by_3
   var hangs = [Hang {}; 9]
   hangs[2].x = 6.0
   hangs[5].x = 2.0
   hangs[6].y = -3.0
   hangs[7].y = 5.0
-  var seen = square_on(hangs, 3)
+  var seen = square_on(wall, hangs)
   for index in 0..9 {
     seen[8][index].at = vec2(seen[8][index].at.y, seen[8][index].at.x)
   }
 
   with_tool(() => {
-    result = crop_small_panels(seen, 3, Frame { width: 2500, height: 1300 })
+    result = crop_from(wall, seen)
     xs = [37, 847, 1663, 37, 847, 1659, 37, 847, 1659]
-    expect_crops(result, xs, [37, 37, 37, 447, 447, 447, 854, 862, 854], 3)
+    expect result.exit_code == 1
+      and result.stdout == crops_at(wall, xs, [37, 37, 37, 447, 447, 447, 854, 862, 854])
     expect poor_lines(result) is [line] and line.starts_with("poor fit: r3c3: ")
   })
 }
 
 test "panels that are set aside don't count for each other, and the table has what was measured"
     with scenarios {
+  wall = plain_3_by_3
   var hangs = [Hang {}; 9]
   hangs[2].x = 4.0
   hangs[5] = Hang { tilt: 2.0, x: -7.0, y: 3.0 }
   hangs[8] = Hang { scale: 0.95, x: -9.0, y: -4.0 }
   with_tool(() => {
-    result = crop_small_panels(square_on(hangs, 3), 3, Frame { width: 2500, height: 1300 })
+    result = crop_from(wall, square_on(wall, hangs))
     xs = [38, 848, 1662, 38, 848, 1662, 38, 848, 1662]
-    expect_crops(result, xs, [40, 40, 40, 450, 450, 450, 860, 860, 860], 3)
+    expect result.exit_code == 1
+      and result.stdout == crops_at(wall, xs, [40, 40, 40, 450, 450, 450, 860, 860, 860])
     expect result.stderr.contains("r2c3         2.00       -7.00       3.00  1.0000")
     expect poor_lines(result) == [
       "poor fit: r2c3: it's tilted by 2.00 degrees{put_in_line}",
@@ -669,10 +686,12 @@ test "panels that are set aside don't count for each other, and the table has wh
 
 test "with no other panel in its column, a panel that's set aside gets the whole wall's median"
     with scenarios {
+  wall = plain_1_by_5
   hangs = [Hang { x: -3.0 }, Hang {}, Hang {}, Hang {}, Hang { x: 300.0, y: 60.0 }]
   with_tool(() => {
-    result = crop_small_panels(square_on(hangs, 5), 5, Frame { width: 4100, height: 500 })
-    expect_crops(result, [28, 841, 1651, 2461, 3271], [50; 5], 5)
+    result = crop_from(wall, square_on(wall, hangs))
+    expect result.exit_code == 1
+      and result.stdout == crops_at(wall, [28, 841, 1651, 2461, 3271], [50; 5])
     expect poor_lines(result)
       == ["poor fit: r1c5: it's far from its place in the grid{put_in_line}"]
   })
@@ -682,50 +701,55 @@ test "on a wall of two, where a panel that's set aside seems to be doesn't chang
     with scenarios {
   (along, across) = (each(-20.0, -5.0, 0.0, 5.0), each(-200.0, 200.0))
   with_tool(() => {
-    row = square_on([Hang {}, Hang { x: along, y: across }], 2)
-    in_row = crop_small_panels(row, 2, Frame { width: 1700, height: 500 })
-    expect_crops(in_row, [45, 855], [50, 50], 2)
-    column = square_on([Hang {}, Hang { x: across, y: along }], 1)
-    in_column = crop_small_panels(column, 1, Frame { width: 900, height: 900 })
-    expect_crops(in_column, [50, 50], [45, 455], 1)
+    row = plain_wall(1, 2, Frame { width: 1700, height: 500 })
+    in_row = crop_from(row, square_on(row, [Hang {}, Hang { x: along, y: across }]))
+    expect in_row.exit_code == 1 and in_row.stdout == crops_at(row, [45, 855], [50, 50])
+    column = plain_wall(2, 1, Frame { width: 900, height: 900 })
+    in_column = crop_from(column, square_on(column, [Hang {}, Hang { x: across, y: along }]))
+    expect in_column.exit_code == 1 and in_column.stdout == crops_at(column, [50, 50], [45, 455])
   })
 }
 
 const last_one_shifted = [Hang {}, Hang {}, Hang {}, Hang { x: 4.0, y: 3.0 }]
 
 test "a panel with one stray dot among five or more still follows its fit" with scenarios {
-  var seen = square_on(last_one_shifted, 2)
+  wall = plain_2_by_2
+  var seen = square_on(wall, last_one_shifted)
   seen[3][4].at.x += 90.0
   entered = each(all_nine, corners_and_middle)
   keep_dots(edit seen[3], entered)
   with_tool(() => {
-    result = crop_small_panels(seen, 2, Frame { width: 1700, height: 900 })
-    expect_crops(result, [43, 853, 43, 857], [43, 43, 453, 456], 2)
+    result = crop_from(wall, seen)
+    expect result.exit_code == 1
+      and result.stdout == crops_at(wall, [43, 853, 43, 857], [43, 43, 453, 456])
     expect poor_lines(result) == ["poor fit: r2c2: dot 5 is 90.0 photo px from its fitted place"]
   })
 }
 
 test "a panel with one stray dot among four is set aside, if it's past the tolerance"
     with scenarios {
-  var seen = square_on(last_one_shifted, 2)
+  wall = plain_2_by_2
+  var seen = square_on(wall, last_one_shifted)
   seen[3][8].at.x += 90.0
   keep_dots(edit seen[3], corners)
-  source = Frame { width: 1700, height: 900 }
   with_tool(() => {
-    result = crop_small_panels(seen, 2, source)
-    expect_crops(result, [45, 855, 45, 855], [45, 45, 455, 455], 2)
+    result = crop_from(wall, seen)
+    expect result.exit_code == 1
+      and result.stdout == crops_at(wall, [45, 855, 45, 855], [45, 45, 455, 455])
     expect poor_lines(result)
       == ["poor fit: r2c2: dot 9 is 90.0 photo px from its fitted place{put_in_line}"]
-    lenient = crop_small_panels(seen, 2, source, "--scale 1 --tolerance 100")
+    lenient = crop_from(wall, seen, "--tolerance 100")
     expect lenient.exit_code == 0 and lenient.stdout != result.stdout
   })
 }
 
 test "if every panel is set aside, the answer is the even grid" with scenarios {
-  seen = square_on([Hang {}, Hang { tilt: 4.0, x: 30.0, y: 12.0 }], 2)
+  wall = plain_wall(1, 2, Frame { width: 1610, height: 900 })
+  seen = square_on(wall, [Hang {}, Hang { tilt: 4.0, x: 30.0, y: 12.0 }])
   with_tool(() => {
-    result = crop_small_panels(seen, 2, Frame { width: 1610, height: 900 }, "")
-    expect_crops(result, [0, 810], [250, 250], 2)
+    write_inputs(wall, seen)
+    result = run_command("crop wall.json dots.csv")
+    expect result.exit_code == 1 and result.stdout == crops_at(wall, [0, 810], [250, 250])
     expect result.stdout == run_command("crop wall.json").stdout
     expect poor_lines(result) == [
       "poor fit: r1c1: it's tilted by -2.00 degrees{put_in_line}",
@@ -736,12 +760,14 @@ test "if every panel is set aside, the answer is the even grid" with scenarios {
 
 test "a wall is refused if a panel that's put in line overlaps another, or doesn't fit"
     with scenarios {
+  wall = plain_1_by_5
   hangs = [Hang {}, Hang { x: 12.0 }, Hang { x: 6.0, y: 600.0 }, Hang {}, Hang {}]
   with_tool(() => {
-    result = crop_small_panels(square_on(hangs, 5), 5, Frame { width: 4100, height: 500 })
+    result = crop_from(wall, square_on(wall, hangs))
     expect result.exit_code == 2 and result.stdout == ""
     expect result.stderr.contains("bezelmap: r1c2 and r1c3 would show the same pixels")
-    cramped = crop_small_panels(square_on(hangs, 5), 5, Frame { width: 4039, height: 500 })
+    cramped =
+      crop_from(plain_wall(1, 5, Frame { width: 4039, height: 500 }), square_on(wall, hangs))
     expect cramped.exit_code == 2 and cramped.stdout == ""
     expect cramped.stderr.contains("the wall needs a source of 4040x400")
   })

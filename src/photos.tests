@@ -73,6 +73,12 @@ pub fn photograph(wall: Wall, hangs: [Hang], view: View) -> List<PanelDots> {
   }))
 }
 
+// A photo from straight ahead, with one pixel for each of a panel's.
+pub fn square_on(wall: Wall, hangs: [Hang]) -> List<PanelDots> {
+  photograph(wall, hangs, View {})
+    .map(panel => panel.map(dot => Dot { ..dot, at: dot.at * photo_pixel(wall) }))
+}
+
 // The dots as a person would read them, to the nearest pixel of the photo.
 pub fn read_by_eye(seen: [PanelDots]) -> List<PanelDots> {
   seen.map(panel => panel.map(dot => Dot { ..dot, at: dot.at.map(F64.round) }))
