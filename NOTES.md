@@ -26,8 +26,7 @@
 ## Other rules
 - A wall is one model of panel, with square pixels, so there is one resolution and one set of four
   bezel widths. The photo finds a seam that's wider than that.
-- A wall has at most 256 rows and 256 columns. The other ranges, all far beyond real hardware, are
-  at the top of src/wall.stet, and millimetres have at most three decimal places.
+- `pattern` replaces its pictures, but leaves a dots.csv that's already there, and says so.
 - The photo may be turned or mirrored, so y may be measured up or down.
 - An empty row of the dots file may have any number of cells, hold spaces, or be above the header.
 - A panel's name may be written in capitals, in the dots file or in a nudge.
@@ -48,6 +47,8 @@
   its range. So giving it back with `--bend` can change the table a little.
 - Offsets are kept to a thousandth of a panel pixel before rounding, and are cut off at a billion
   pixels.
+- With `--photo`, the table, the poor fits, the scale and the rectangles all come from the corrected
+  fit.
 - No edge is moved to make room, even if a photo's noise is why two rectangles would share pixels,
   and no nudge is shortened. The wall is refused.
 - A nudge for an unknown or repeated panel is refused before the dots are read. A bend that's

@@ -4,8 +4,8 @@
 // mistake. The misses are then spread over sound dots and sound panels. So the wall is fitted again
 // without each suspect, to see if that makes the others fit far better.
 //
-// README.md's rules, under "One mistake on a small wall", are `is_convincing` for when there's a
-// mistake, and `is_about_as_likely_as` for when several explain the misses.
+// README.md has the rules, under "One mistake on a small wall". The first is `is_convincing`, the
+// second is `is_about_as_likely_as`, and the third is `search.disputes_bend`.
 //
 // Throughout, `whole` is the trial in which every dot has a say.
 import ./evidence { Evidence, Trial, few_panels }

@@ -1,6 +1,6 @@
 // The search on a wall of just two panels, where neither can outvote the other. Either one fits
-// better alone, so that can't show which of them is wrong, and only a mistyped dot can be pinned
-// down. These stand in for `blame.contenders` and `consensus.reach`.
+// better alone, so that can't show which of them is wrong. `contenders` and `reach` stand in for
+// those of blame.stet and consensus.stet.
 import ./blame { Account }
 import ./consensus
 import ./evidence { Evidence, Trial }
@@ -14,13 +14,14 @@ fn clears_both_panels(evidence: Evidence, best: Account) -> Bool {
   best.is_typo and (not evidence.is_bend_measured() or best.log_chance <= certain_chance.ln())
 }
 
-// Two panels that differ in shape are both set aside, however much better one of them fits alone.
+// README.md's second rule, widened: two panels that differ in shape are both set aside, however
+// much better one of them fits alone.
 fn is_rival(evidence: Evidence, account: Account, best: Account) -> Bool {
   account.is_about_as_likely_as(best) or not (account.is_typo or clears_both_panels(evidence, best))
 }
 
-// A panel alone also fits far better through a lens that isn't corrected for. So unless the bend is
-// measured, a whole panel is blamed only for a plain miss.
+// README.md's first rule, narrowed: a panel alone also fits far better through a lens that isn't
+// corrected for. So unless the bend is measured, a whole panel is blamed only for a plain miss.
 fn is_convincing(evidence: Evidence, whole: Trial, account: Account) -> Bool {
   blame.is_convincing(evidence, whole, account)
     and (account.is_typo

@@ -1,5 +1,5 @@
 #!/bin/sh
-# Runs README.md's example through the built program.
+# The example wall and its dots, with no lens correction.
 set -eu
 . "$(dirname "$0")/helpers.sh"
 cp "$example/wall.json" wall.json
